@@ -1,0 +1,40 @@
+// The things that a village is made of, and how a tanuki chooses among them.
+
+pub table Form | noun: Str    | gift: Str {
+  house        | "house"      | "company"
+  kettle       | "kettle"     | "tea"
+  well         | "well"       | "water"
+  bridge       | "footbridge" | "a crossing"
+  lantern      | "lantern"    | "light"
+  shrine       | "shrine"     | "a blessing"
+}
+
+// The forms that a tanuki has taken. With none it's its furry self, with one it's in disguise, and
+// with more it's a hybrid.
+pub type Shape = List<Form>
+
+pub fn votes_for(form: Form, votes: [Form]) -> Int { votes.count(vote => vote == form) }
+
+// Whether someone asked for this form, and no other form was asked for more often.
+pub spec fn is_most_requested(form: Form, votes: [Form]) -> Bool {
+  votes.has(form)
+    and every other: Form { votes.count(v => v == other) <= votes.count(v => v == form) }
+}
+
+// The shape that these votes lead to. It has every form that ties for first place, and no other.
+pub fn most_requested(votes: [Form]) -> Shape {
+  claim every form: Form { result.has(form) == is_most_requested(form, votes) }
+
+  // A clear winner is never mistaken for a hybrid of itself.
+  claim every later in 0..result.size {
+    every earlier in 0..later { result[earlier] != result[later] }
+  }
+
+  // Whoever asks gets some answer.
+  claim result.is_empty() == votes.is_empty()
+
+  Form.all.filter(form => {
+    count = votes_for(form, votes)
+    count > 0 and Form.all.all(other => votes_for(other, votes) <= count)
+  })
+}
