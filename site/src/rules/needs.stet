@@ -1,0 +1,74 @@
+// What each piece needs from its neighbors, what it asks a tanuki for, and how happy it is.
+import ./forms { Form }
+import ./grid { Spot }
+import ./land { Land, Plot }
+
+// What a form needs next door, starting with what it wants most.
+pub fn usual_needs(form: Form) -> List<Form> {
+  match form {
+    :house => [:kettle, :well, :shrine]
+    :kettle => [:well, :house, :lantern]
+    :shrine => [:house, :lantern]
+    :bridge => [:lantern]
+    :well | :lantern => []
+  }
+}
+
+// These are the places that people walk to.
+pub fn needs_crossing(form: Form) -> Bool { form is :house | :kettle | :shrine }
+
+// A tanuki in disguise lives the part, so it has the needs of its form. That's how one change
+// leads to the next.
+pub fn needs_at(land: Land, spot: Spot) -> List<Form> {
+  form = land[spot].form() else return []
+  is_on_bank = grid.neighbors(spot).any(other => land[other].ground == :stream)
+  if is_on_bank and needs_crossing(form) { return [Form.bridge] + usual_needs(form) }
+  usual_needs(form)
+}
+
+// How well a job is done, and the joy that brings to a neighbor who needs it.
+pub table Service | joy: Int {
+  lacking         | 0
+  badly           | 1
+  well            | 3
+}
+
+pub fn service_of(plot: Plot, form: Form) -> Service {
+  if plot.form() == form { return :well }
+  if plot.piece is some(:tanuki(shape)) and shape.has(form) { :badly } else { :lacking }
+}
+
+// The best that any neighbor does, so two bad jobs don't add up to a good one.
+pub fn service_at(land: Land, spot: Spot, form: Form) -> Service {
+  var best = Service.lacking
+  for other in grid.neighbors(spot) {
+    service = service_of(land[other], form)
+    if service.joy > best.joy { best = service }
+  }
+
+  best
+}
+
+// The first need of this piece that no neighbor meets well.
+pub fn wish_at(land: Land, spot: Spot) -> Form? {
+  needs_at(land, spot).first_where(form => service_at(land, spot, form) != :well)
+}
+
+// What a piece asks of the tanuki next door: the first need that nobody else meets well. If the
+// tanuki itself counted, it would lose its job by doing it.
+pub fn request(land: Land, from: Spot, tanuki: Spot) -> Form? {
+  needs_at(land, from).first_where(
+    form => not grid.neighbors(from).any(other => other != tanuki and land[other].form() == form)
+  )
+}
+
+// Each neighbor has one vote at most.
+pub fn votes(land: Land, tanuki: Spot) -> List<Form> {
+  grid.neighbors(tanuki).filter_map(from => request(land, from, tanuki))
+}
+
+pub fn joy_at(land: Land, spot: Spot) -> Int {
+  needs_at(land, spot).sum(form => service_at(land, spot, form).joy)
+}
+
+pub fn total_joy(land: Land) -> Int { grid.all_spots.sum(spot => joy_at(land, spot)) }
