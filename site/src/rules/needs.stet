@@ -34,6 +34,11 @@ pub table Service | joy: Int {
 }
 
 pub fn service_of(plot: Plot, form: Form) -> Service {
+  // A hybrid does each of its jobs, and does it badly.
+  claim if plot.piece is some(:tanuki(shape)) and shape.size > 1 {
+    result == if shape.has(form) { Service.badly } else { Service.lacking }
+  }
+
   if plot.form() == form { return :well }
   if plot.piece is some(:tanuki(shape)) and shape.has(form) { :badly } else { :lacking }
 }
@@ -57,6 +62,12 @@ pub fn wish_at(land: Land, spot: Spot) -> Form? {
 // What a piece asks of the tanuki next door: the first need that nobody else meets well. If the
 // tanuki itself counted, it would lose its job by doing it.
 pub fn request(land: Land, from: Spot, tanuki: Spot) -> Form? {
+  // Nobody asks for a thing that they don't need, or that they already have from someone else.
+  claim if result is some(form) {
+    needs_at(land, from).has(form)
+      and every other in grid.neighbors(from) { other == tanuki or land[other].form() != form }
+  }
+
   needs_at(land, from).first_where(
     form => not grid.neighbors(from).any(other => other != tanuki and land[other].form() == form)
   )

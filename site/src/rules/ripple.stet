@@ -1,7 +1,7 @@
 // The ripple that follows a new tile: each tanuki listens to its neighbors once, nearest first.
 import ./forms { Shape, most_requested }
 import ./grid { Spot, distance }
-import ./land { Land, Piece }
+import ./land { Land, Piece, Plot }
 import ./needs { votes }
 
 pub data Change { spot: Spot, from: Shape, to: Shape }
@@ -18,20 +18,95 @@ fn nearest_first(origin: Spot) -> List<Spot> {
     every earlier in 0..later { goes_before(origin, result[earlier], result[later]) }
   }
 
-  grid.all_spots.sorted_by(spot => (distance(origin, spot), spot))
+  order = grid.all_spots.sorted_by(spot => (distance(origin, spot), spot))
+  prove grid.all_spots.all_distinct(spot => spot)
+  proof permutation_distinct(order, grid.all_spots, spot => spot)
+  order
 }
 
 // The shape that the tanuki here would take, if it listened now.
 pub fn wanted_shape(land: Land, spot: Spot) -> Shape { most_requested(votes(land, spot)) }
 
+// The ground is the same, and so is the piece, unless it's a tanuki that's still a tanuki.
+pub spec fn only_shifted(before: Plot, after: Plot) -> Bool {
+  after.ground == before.ground
+    and if before.has_tanuki() { after.has_tanuki() } else { after == before }
+}
+
+// The land as a tanuki finds it on its go: the nearer ones have changed, and the rest haven't yet.
+pub spec fn found_by(spot: Spot, origin: Spot, before: Land, after: Land) -> Land {
+  grid.all_spots.map(other => if goes_before(origin, other, spot) {
+    after[other]
+  } else {
+    before[other]
+  })
+}
+
+// Each tanuki has taken the shape that its neighbors requested when its go came.
+pub spec fn all_listened(origin: Spot, before: Land, after: Land) -> Bool {
+  every spot: Spot {
+    if before[spot].has_tanuki() {
+      after[spot].piece == Piece.tanuki(wanted_shape(found_by(spot, origin, before, after), spot))
+    }
+  }
+}
+
+// The list has every difference between the two lands, and nothing else.
+pub spec fn accounts_for(changes: [Change], before: Land, after: Land) -> Bool {
+  (every change in changes {
+    change.from != change.to
+      and before[change.spot].piece == Piece.tanuki(change.from)
+      and after[change.spot].piece == Piece.tanuki(change.to)
+  })
+    and every spot: Spot {
+      after[spot] == before[spot] or changes.any(change => change.spot == spot)
+    }
+}
+
+// No tanuki changes twice, or before one that's nearer to the new tile.
+pub spec fn is_once_each_nearest_first(changes: [Change], origin: Spot) -> Bool {
+  every later in 0..changes.size {
+    every earlier in 0..later {
+      changes[earlier].spot != changes[later].spot
+        and distance(origin, changes[earlier].spot) <= distance(origin, changes[later].spot)
+    }
+  }
+}
+
 // Returns the changes in the order that they happen.
 pub fn spread(edit land: Land, origin: Spot) -> List<Change> {
+  claim every spot: Spot { only_shifted(old land[spot], land[spot]) }
+  claim all_listened(origin, old land, land)
+  claim accounts_for(result, old land, land)
+  claim is_once_each_nearest_first(result, origin)
+
+  order = nearest_first(origin)
   var changes = List<Change>()
-  for spot in nearest_first(origin) {
+  for at, spot in order {
+    invariant every other: Spot { only_shifted(old land[other], land[other]) }
+    invariant every later in at..order.size { land[order[later]] == (old land)[order[later]] }
+    invariant every change in changes {
+      every later in at..order.size { goes_before(origin, change.spot, order[later]) }
+    }
+
+    invariant accounts_for(changes, old land, land)
+    invariant is_once_each_nearest_first(changes, origin)
+    invariant every done in order[..at] {
+      if (old land)[done].has_tanuki() {
+        land[done].piece == Piece.tanuki(wanted_shape(found_by(done, origin, old land, land), done))
+      }
+    }
+
     some(:tanuki(from)) = copy land[spot].piece else continue
+    prove found_by(spot, origin, old land, land) == land
     to = wanted_shape(land, spot)
     if to == from { continue }
+    spec midway = land
     land[spot].piece = Piece.tanuki(to)
+    prove every done in order[..at + 1] {
+      found_by(done, origin, old land, land) == found_by(done, origin, old land, midway)
+    }
+
     changes.push(Change { spot, from, to })
   }
 
