@@ -1,0 +1,116 @@
+// Days and nights. Each morning a cart brings some tiles, and night falls once they're placed.
+import ./forms { Form }
+import ./grid { Spot }
+import ./land { Land, Piece, Tile }
+import ./needs { total_joy }
+import ./ripple { Change }
+import ./village { Village }
+
+pub type Move = place(Tile, Spot) | dusk | dawn
+
+pub data Turn { tile: Tile, spot: Spot, changes: List<Change>, joy_gained: Int }
+
+// An endless supply never runs out, so the player says when night falls.
+pub type Supply = carts(List<List<Tile>>) | endless
+
+pub type Game {
+  pub readonly village: Village,
+  pub readonly supply: Supply,
+  pub readonly hand: List<Tile>,
+  pub readonly turns: List<Turn> = [],
+  pub readonly is_night: Bool = false,
+  // The village's joy on each night so far.
+  pub readonly nights: List<Int> = [],
+}
+
+pub fn Game.new(take land: Land, take supply: Supply) -> Game {
+  Game { village: Village(land), hand: delivery(supply, 0), supply }
+}
+
+fn delivery(supply: Supply, day: Size) -> List<Tile> {
+  match supply {
+    :carts(carts) => carts.get(day) else []
+    :endless => [Tile.tanuki] + Form.all.map(form => Tile.building(form))
+  }
+}
+
+pub fn Game.joy(self) -> Int { total_joy(@village.land) }
+
+pub fn Game.score(self) -> Int { @nights.sum() }
+
+// The first day is day 1, and a night belongs to the day before it.
+pub fn Game.day(self) -> Int {
+  if @is_night { @nights.size } else { @nights.size + 1 }
+}
+
+pub fn Game.is_over(self) -> Bool {
+  @is_night and @supply is :carts(carts) and @nights.size >= carts.size
+}
+
+pub fn Game.allows(self, move: Move) -> Bool {
+  match move {
+    :place(tile, spot) => not @is_night and @hand.has(tile) and @village.land[spot].accepts(tile)
+    :dusk => not @is_night and @supply is :endless
+    :dawn => @is_night and not @is_over()
+  }
+}
+
+// Returns false, and does nothing, if the move isn't allowed.
+pub fn Game.play(edit self, move: Move) -> Bool {
+  claim result == old @allows(move)
+  claim if not result { identical(self, old self) }
+
+  // Whatever the move, no building transforms.
+  claim every spot: Spot {
+    if old @village.land[spot].piece is some(:building(_)) {
+      @village.land[spot] == old @village.land[spot]
+    }
+  }
+
+  // The dance changes nobody for good, so each tanuki has the same shape at dawn.
+  claim if move is :dusk | :dawn { @village == old @village }
+
+  if not @allows(move) { return false }
+  match move {
+    :place(tile, spot) => @place(tile, spot)
+    :dusk => @fall_night()
+    :dawn => {
+      @is_night = false
+      @hand = delivery(@supply, @nights.size)
+    }
+  }
+
+  // A tile that has nowhere to go can't hold up the night.
+  is_stuck = @hand.all(tile => @village.spots_for(tile).is_empty())
+  if is_stuck and not @is_night and @supply is :carts(_) { @fall_night() }
+  true
+}
+
+fn Game.place(edit self, tile: Tile, spot: Spot) {
+  joy_before = @joy()
+  changes = @village.place(tile, spot) catch _ { panic("the plot was checked") }
+  @turns.push(Turn { tile, spot, changes, joy_gained: @joy() - joy_before })
+  if @supply is :carts(_) and @hand.find(tile) is some(at) { _ = @hand.remove(at) }
+}
+
+fn Game.fall_night(edit self) {
+  @is_night = true
+  @nights.push(@joy())
+}
+
+// The game as it would be after this move, or none if the move isn't allowed.
+pub fn Game.after(self, move: Move) -> Game? {
+  var next = copy self
+  if next.play(move) { next } else { none }
+}
+
+// The land partway through the latest turn, with its last few changes still to come.
+pub fn Game.land_before_last(self, count: Size) -> Land {
+  var land = copy @village.land
+  turn = @turns.last() else return land
+  for change in turn.changes[max(0, turn.changes.size - count)..] {
+    land[change.spot].piece = Piece.tanuki(change.from)
+  }
+
+  land
+}
