@@ -1,0 +1,14 @@
+import ./land { Tile, read_map }
+import ./valley
+
+test "the fox picks the tile and the spot that bring the most joy" {
+  // A well between the houses serves both, and a lantern serves nobody.
+  game = Game(read_map(" . H . H ."), :carts([[Tile.building(:lantern), Tile.building(:well)]]))
+  expect best_move(game) == Move.place(:building(:well), 2)
+  expect play_out(game).score() == 6
+}
+
+test "the fox plays a whole festival" {
+  game = play_out(valley.festival(1))
+  expect game.nights.size == 5 and game.turns.size == 25
+}

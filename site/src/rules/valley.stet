@@ -1,0 +1,72 @@
+// Makes a valley and its carts from a number, so that the same number always gives the same game.
+import random { Rng }
+import ./forms { Form }
+import ./game { Game }
+import ./grid { Spot }
+import ./land { Land, Piece, Tile, read_map }
+
+pub const days = 5
+const tanuki_per_day = 2
+const buildings_per_day = 3
+const woods_count = 5
+const founders: List<Form> = [:house, :house, :shrine]
+
+const stock: List<Form> = [
+  :house, :house, :house, :house, :house, :house, :kettle, :kettle, :well, :well, :bridge, :lantern,
+  :lantern, :shrine, :shrine,
+]
+
+const outline = """
+  -  . . . . .
+  - . . . . . .
+   . . . . . . .
+  . . . . . . . .
+   . . . . . . .
+  - . . . . . .
+  -  . . . . .
+  """
+
+// The land with a stream and some woods, before anyone has built on it.
+fn wild_land(edit rng: Rng) -> Land {
+  var land = read_map(outline)
+  var half_steps = 5 + 2 * rng.below(3)
+  for row in 0..grid.rows {
+    spot = grid.spot_at(row, half_steps) else panic("the stream stays on the grid")
+    land[spot].ground = :stream
+    goes_left = half_steps > 9 or (half_steps >= 5 and rng.chance(0.5))
+    half_steps += if goes_left { -1 } else { 1 }
+  }
+
+  edges = free_meadows(land)
+    .filter(spot => grid.neighbors(spot).count(other => land[other].ground != :sky) < 6)
+  for spot in rng.sample(edges, woods_count) { land[spot].ground = :woods }
+  land
+}
+
+fn free_meadows(land: Land) -> List<Spot> {
+  grid.all_spots.filter(spot => land[spot].accepts(:building(:house)))
+}
+
+fn fill_carts(edit rng: Rng) -> List<List<Tile>> {
+  var buildings = stock.map(form => Tile.building(form))
+  rng.shuffle(edit buildings)
+  List.filled_by(days, day => {
+    List.filled(tanuki_per_day, Tile.tanuki)
+      + buildings[day * buildings_per_day..(day + 1) * buildings_per_day]
+  })
+}
+
+pub fn festival(number: Int) -> Game {
+  var rng = random.new(number)
+  var land = wild_land(edit rng)
+  for i, spot in rng.sample(free_meadows(land), founders.size) {
+    land[spot].piece = Piece.building(founders[i])
+  }
+
+  Game(land, :carts(fill_carts(edit rng)))
+}
+
+pub fn sandbox(number: Int) -> Game {
+  var rng = random.new(number)
+  Game(wild_land(edit rng), :endless)
+}
