@@ -9,4 +9,4 @@ test "an exact tie makes a hybrid of the leaders, whatever order they voted in" 
   expect most_requested([:shrine, :well, :house]) == [:house, :well, :shrine]
 }
 
-test "with no votes a tanuki stays itself" { expect most_requested([]).is_empty() }
+test "with no votes no form wins" { expect most_requested([]).is_empty() }

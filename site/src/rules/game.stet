@@ -10,6 +10,11 @@ pub type Move = place(Tile, Spot) | dusk | dawn
 
 pub data Turn { tile: Tile, spot: Spot, changes: List<Change>, joy_gained: Int }
 
+pub const applause_per_change = 5
+
+// The villagers love a show, so they clap for each change in a ripple after the first.
+pub fn applause_for(changes: [Change]) -> Int { max(0, changes.size - 1) * applause_per_change }
+
 // An endless supply never runs out, so the player says when night falls.
 pub type Supply = carts(List<List<Tile>>) | endless
 
@@ -36,7 +41,9 @@ fn delivery(supply: Supply, day: Size) -> List<Tile> {
 
 pub fn Game.joy(self) -> Int { total_joy(@village.land) }
 
-pub fn Game.score(self) -> Int { @nights.sum() }
+pub fn Game.applause(self) -> Int { @turns.sum(turn => applause_for(turn.changes)) }
+
+pub fn Game.score(self) -> Int { @nights.sum() + @applause() }
 
 // The first day is day 1, and a night belongs to the day before it.
 pub fn Game.day(self) -> Int {

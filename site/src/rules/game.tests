@@ -20,6 +20,18 @@ test "night falls when the cart is empty, and each night adds the village's joy 
   expect not game.play(:dawn)
 }
 
+fn after_shrine(picture: Str) -> Game {
+  Game(read_map(picture), :endless).after(:place(:building(:shrine), 0)) else panic("no room")
+}
+
+test "each change after the first earns applause, which counts toward the score" {
+  pictures = [" .", " . T", " . T T", " . T T T"]
+  expect pictures.map(picture => after_shrine(picture).applause()) == [0, 0, 5, 10]
+
+  // The shrine has company, the house has tea and a blessing, and the kettle has water and company.
+  expect after_shrine(" . T T T").after(:dusk)?.score() == 15 + 10
+}
+
 test "a move out of turn is refused" {
   var game = two_days()
   expect not game.play(:dawn) and not game.play(:dusk)

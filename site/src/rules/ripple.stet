@@ -24,8 +24,13 @@ fn nearest_first(origin: Spot) -> List<Spot> {
   order
 }
 
-// The shape that the tanuki here would take, if it listened now.
-pub fn wanted_shape(land: Land, spot: Spot) -> Shape { most_requested(votes(land, spot)) }
+// The shape that the tanuki here would take, if it listened now. If nobody asks for anything, it
+// stays as it is. Dropping its disguise would make a pair of tanuki flicker on every turn.
+pub fn wanted_shape(land: Land, spot: Spot) -> Shape {
+  requests = votes(land, spot)
+  if requests.is_empty() and land[spot].piece is some(:tanuki(shape)) { return shape }
+  most_requested(requests)
+}
 
 // The ground is the same, and so is the piece, unless it's a tanuki that's still a tanuki.
 pub spec fn only_shifted(before: Plot, after: Plot) -> Bool {

@@ -48,7 +48,7 @@ fn model_shape(cells: [Cell], tanuki: Cell) -> List<Form> {
     }
   }
 
-  most = tally.values().max() else return []
+  most = tally.values().max() else return tanuki.forms
   Form.all.filter(form => tally.get(form) == most)
 }
 

@@ -6,14 +6,13 @@ import ./grid { Spot }
 import ./land { Land, Piece, Tile, read_map }
 
 pub const days = 5
-const tanuki_per_day = 2
-const buildings_per_day = 3
+const tanuki_per_day = 3
+const buildings_per_day = 2
 const woods_count = 5
 const founders: List<Form> = [:house, :house, :shrine]
 
 const stock: List<Form> = [
-  :house, :house, :house, :house, :house, :house, :kettle, :kettle, :well, :well, :bridge, :lantern,
-  :lantern, :shrine, :shrine,
+  :house, :house, :house, :house, :kettle, :well, :bridge, :lantern, :shrine, :shrine,
 ]
 
 const outline = """

@@ -9,12 +9,12 @@ test "a valley has an unbroken stream from top to bottom, and room for every til
   expect free_meadows(land).size == 29
 }
 
-test "every valley's carts bring the same tiles, with two tanuki a day" (number: u16) {
+test "every valley's carts bring the same tiles, with three tanuki a day" (number: u16) {
   :carts(carts) = festival(number).supply else panic("a festival has carts")
   expect carts.map(cart => (cart.size, cart.count(tile => tile == :tanuki)))
-    == List.filled(5, (5, 2))
+    == List.filled(5, (5, 3))
   tiles = carts.flat_map(cart => cart)
-  expect Form.all.map(form => tiles.count(tile => tile == :building(form))) == [6, 2, 2, 1, 2, 2]
+  expect Form.all.map(form => tiles.count(tile => tile == :building(form))) == [4, 1, 1, 1, 1, 2]
 }
 
 test "a number always gives the same valley, and the next gives another" {

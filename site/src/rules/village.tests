@@ -1,4 +1,4 @@
-import ./forms { Shape }
+import ./forms { Form, Shape }
 import ./land { read_map }
 import ./needs
 
@@ -22,10 +22,19 @@ test "a tie leaves it half kettle and half footbridge, until a third neighbor se
     == [Change { spot: 1, from: [:kettle, :bridge], to: [:kettle] }]
 }
 
-test "a tanuki that nobody needs any more goes back to being itself" {
+test "a tanuki that nobody needs any more keeps its shape" {
   var village = village_of(" . B .")
   _ = village.place(:tanuki, 2)
-  expect shapes(village.place(:building(:lantern), 0)) == [(2, [])]
+  expect village.place(:building(:lantern), 0).is_empty()
+  expect village.land[2].form() == Form.lantern
+}
+
+test "a pair of tanuki settles down, and doesn't flicker from turn to turn" {
+  // The kettle asks the house for water, which leaves that one stuck halfway.
+  var village = village_of(" . T T . . . .")
+  expect shapes(village.place(:building(:shrine), 0)) == [(1, [:house]), (2, [:kettle])]
+  expect shapes(village.place(:building(:lantern), 6)) == [(1, [:house, :well])]
+  expect village.place(:building(:lantern), 5).is_empty()
 }
 
 test "a ripple runs outward from the new tile, whichever way that is" {
