@@ -1,8 +1,21 @@
 @import "stet/look";
 @import "./styles/paint.css";
 @import "./styles/backdrop.css";
+@import "./styles/layout.css";
+@import "./styles/board.css";
+@import "./styles/tray.css";
 
 @palette { color: #b8402a; gray: warm }
 
-.page { height: 100dvh; }
-.board { width: 100%; height: 100%; }
+:root {
+  --radius: 10px;
+  --font-heading: "Iowan Old Style", "Palatino Linotype", Palatino, Georgia, "Liberation Serif", serif;
+  --washi: #fffaf0;
+  --sumi: #3a2a24;
+  --faded: #75604f;
+  --rule: #e6d5b8;
+  --gold: #f2b632;
+  --lift: 0 1px 2px #3a2a2426, 0 8px 24px #3a2a2426;
+}
+
+.portrait { flex: none; overflow: visible; }

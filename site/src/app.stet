@@ -1,11 +1,28 @@
+import icons { Icon }
+import widgets/toasts
 import ./art/backdrop { Backdrop }
 import ./board { Board }
-import ./rules/fox
-import ./rules/valley
+import ./hand { Hand }
+import ./session
 
 view Page() {
-  <main class="page">
+  <div class="page light">
     <Backdrop/>
-    <Board land={fox.play_out(valley.festival(1)).village.land}/>
-  </main>
+    <header class="masthead"><h1>"The Teakettle Village"</h1></header>
+    <main class="game">
+      <div class="stage"><Board/></div>
+      <div class="tray">
+        if session.game.is_night {
+          <button on.click={session.greet_dawn()}>"Greet the morning"</button>
+        } else {
+          <Hand/>
+        }
+        <button disabled={not session.play.can_undo()} on.click={session.undo()}>
+          <Icon name={icons.undo_2}/>
+          "Undo"
+        </button>
+      </div>
+    </main>
+    <toasts.ToastList/>
+  </div>
 }

@@ -1,6 +1,30 @@
 import test_tabs { css, open_tab }
+import ./helpers { piece_at, place, plot }
 
-test "a finished village is drawn with its fifteen tanuki" with test_tabs {
+with test_tabs
+
+test "a tile goes from the hand to the map, and Undo brings it back" {
   tab = open_tab("/")
-  expect tab.count(css(".furry, .disguise, .hybrid")) == 15
+  expect tab.texts(css(".tile")) == ["Tanuki ×3", "Kettle", "House"] and tab.is_disabled("Undo")
+  place(tab, "Kettle", "B3")
+  expect piece_at(tab, "B3") == "Kettle"
+  expect tab.texts(css(".tile")) == ["Tanuki ×3", "House"]
+
+  tab.click("Undo")
+  expect piece_at(tab, "B3") == "Meadow" and tab.count(css(".tile")) == 3
+}
+
+test "a double click places one tile" {
+  tab = open_tab("/")
+  tab.double_click(plot("B3"))
+  expect tab.texts(css(".tile .count")) == ["×2"]
+}
+
+test "a tile that doesn't suit the ground is refused with a reason" {
+  tab = open_tab("/")
+  place(tab, "House", "E3")
+  expect tab.is_visible("Only a footbridge or a tanuki can go on the stream.")
+  place(tab, "Tanuki", "C1")
+  expect tab.is_visible("The woods are too thick to build in.")
+  expect tab.is_disabled("Undo")
 }

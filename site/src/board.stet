@@ -1,9 +1,13 @@
 // The map, drawn from the back row to the front.
-import ./art/buildings { Building }
-import ./art/ground { Fades, Terrain, Woods, move_to, x_of, y_of }
-import ./art/tanuki { Tanuki }
+import ./art/ground { Fades, Terrain, Woods, move_to, outline, x_of, y_of }
+import ./art/portrait { Figure }
 import ./rules/grid { Spot }
-import ./rules/land { Land, Piece }
+import ./rules/land { Piece }
+import ./session
+import ./words
+
+live land = session.game.village.land
+live spots = grid.all_spots.filter(spot => @land[spot].ground != :sky)
 
 // The part of the picture to show, with room for roofs above the map and cliffs below it.
 fn frame(spots: [Spot]) -> Text {
@@ -13,29 +17,41 @@ fn frame(spots: [Spot]) -> Text {
   "{left} {top} {right - left} {bottom - top}"
 }
 
-pub view Board(land: Land) {
-  live spots = grid.all_spots.filter(spot => land[spot].ground != :sky)
-
+pub view Board() {
   <svg class="board painted" viewBox={frame(@spots)} role="group" aria-label="The village">
     <Fades/>
     for spot in @spots {
-      <g transform={move_to(spot)}><Terrain spot={spot} ground={land[spot].ground}/></g>
+      <g transform={move_to(spot)}><Terrain spot={spot} ground={@land[spot].ground}/></g>
     }
+    for spot in @spots { <PlotButton spot={spot}/> }
     for spot in @spots {
-      <g transform={move_to(spot)}>
-        if land[spot].ground == :woods { <Woods spot={spot}/> }
-        if land[spot].piece is some(piece) { <Standing piece={piece}/> }
+      <g transform={move_to(spot)} data-spot={grid.name_of(spot)}>
+        if @land[spot].ground == :woods { <Woods spot={spot}/> }
+        if @land[spot].piece is some(piece) { <Standing piece={piece}/> }
       </g>
     }
   </svg>
 }
 
+// Only these take the pointer, so a tall roof never gets in the way of the plot behind it.
+view PlotButton(spot: Spot) {
+  live is_open = session.tile is some(tile) and session.game.allows(:place(tile, spot))
+
+  <path
+    id="plot-{spot}"
+    class="plot"
+    class.open={@is_open}
+    d={outline}
+    transform={move_to(spot)}
+    role="button"
+    aria-label={words.plot_label(@land[spot], spot)}
+    on.click={session.place_at(spot)}
+  />
+}
+
 view Standing(piece: Piece) {
-  <g transform="translate(0 16)">
+  <g transform="translate(0 18)">
     <ellipse class="shadow" cy="2" rx="36" ry="10"/>
-    match piece {
-      :building(form) => <Building form={form}/>
-      :tanuki(shape) => <Tanuki shape={shape}/>
-    }
+    <Figure piece={piece}/>
   </g>
 }

@@ -1,0 +1,23 @@
+import ../rules/land { Piece }
+import ./buildings { Building }
+import ./tanuki { Tanuki }
+
+pub view Figure(piece: Piece) {
+  match piece {
+    :building(form) => <Building form={form}/>
+    :tanuki(shape) => <Tanuki shape={shape}/>
+  }
+}
+
+// A piece by itself, to go beside the words that name it.
+pub view Portrait(piece: Piece) {
+  margin = if piece is :tanuki([_, ..]) { 10 } else { 0 }
+
+  <svg
+    class="portrait painted"
+    viewBox="{-42 - margin / 2} {-72 - margin} {84 + margin} {82 + margin}"
+    aria-hidden="true"
+  >
+    <Figure piece={piece}/>
+  </svg>
+}

@@ -1,0 +1,29 @@
+// The tiles that are waiting to be placed.
+import ./art/portrait { Portrait }
+import ./rules/land { Tile }
+import ./session
+import ./words
+
+// Tiles of one kind share a card.
+live kinds = Set.of(session.game.hand).keys()
+
+pub view Hand() {
+  <div class="hand" role="group" aria-label="Your tiles">
+    for tile in @kinds key words.tile_name(tile) { <Card tile={tile}/> }
+  </div>
+}
+
+view Card(tile: Tile) {
+  live count = session.game.hand.count(other => other == tile)
+
+  <button
+    class="tile plain"
+    aria-label={words.tile_name(tile)}
+    aria-pressed={session.tile == tile}
+    on.click={session.choose(tile)}
+  >
+    <Portrait piece={tile.piece()}/>
+    <span>{words.tile_name(tile)}</span>
+    if @count > 1 { <span class="count">"×{@count}"</span> }
+  </button>
+}

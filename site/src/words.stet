@@ -1,0 +1,48 @@
+// The names and sentences that describe the game.
+import ./rules/forms { Shape }
+import ./rules/grid { Spot }
+import ./rules/land { Ground, Plot, Tile }
+
+pub fn capitalized(text: Str) -> Text { text.first_bytes(1).upper_ascii() + text[1..] }
+
+// Joins items as in "tea, water and light".
+pub fn listed(items: [Text]) -> Text {
+  last = items.last() else return ""
+  if items.size == 1 { return last }
+  items[..items.size - 1].join(", ") + " and " + last
+}
+
+pub fn tile_name(tile: Tile) -> Text {
+  match tile {
+    :building(form) => capitalized(form.noun)
+    :tanuki => "Tanuki"
+  }
+}
+
+// This reads on from "is" or "became".
+pub fn shape_name(shape: Shape) -> Text {
+  match shape {
+    [] => "itself"
+    [form] => "a {form.noun}"
+    [first, second] => "half {first.noun} and half {second.noun}"
+    else => listed(shape.map(form => "part {form.noun}"))
+  }
+}
+
+pub fn plot_name(plot: Plot) -> Text {
+  match plot.piece {
+    none => capitalized(plot.ground.name)
+    some(:building(form)) => capitalized(form.noun)
+    some(:tanuki([])) => "Tanuki"
+    some(:tanuki(shape)) => "Tanuki as {shape_name(shape)}"
+  }
+}
+
+pub fn plot_label(plot: Plot, spot: Spot) -> Text { "{grid.name_of(spot)}: {plot_name(plot)}" }
+
+// Why a tile can't go on an empty plot.
+pub table refusal(tile: Tile, ground: Ground) -> Str {
+  _                  | :woods => "The woods are too thick to build in."
+  :building(:bridge) | _      => "A footbridge has to go on the stream."
+  _                  | _      => "Only a footbridge or a tanuki can go on the stream."
+}

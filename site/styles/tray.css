@@ -1,0 +1,42 @@
+.tray {
+  position: relative;
+  display: flex;
+  align-items: center;
+  justify-content: center;
+  gap: 1.25rem;
+}
+
+.hand { display: flex; justify-content: center; gap: .6rem; min-width: 0; }
+
+.tile {
+  position: relative;
+  display: grid;
+  flex: 0 1 6.2rem;
+  justify-items: center;
+  gap: .1rem;
+  width: 6.2rem;
+  min-width: 0;
+  padding: .6rem .2rem .4rem;
+  border: 2px solid var(--rule);
+  border-radius: 14px;
+  background: var(--washi);
+  box-shadow: var(--lift);
+  color: var(--sumi);
+  font-size: .85rem;
+  font-weight: 600;
+  transition: translate .15s, border-color .15s;
+}
+
+.tile .portrait { width: min(4.2rem, 100%); height: auto; }
+.tile:hover { translate: 0 -3px; }
+.tile[aria-pressed="true"] { translate: 0 -8px; border-color: var(--primary); background: #fff3d6; }
+
+.tile .count {
+  position: absolute;
+  top: -.6rem;
+  right: -.45rem;
+  padding: .05rem .45rem;
+  border-radius: 1rem;
+  background: var(--sumi);
+  color: var(--washi);
+}
