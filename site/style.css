@@ -4,6 +4,8 @@
 @import "./styles/layout.css";
 @import "./styles/board.css";
 @import "./styles/tray.css";
+@import "./styles/journal.css";
+@import "./styles/motion.css";
 
 @palette { color: #b8402a; gray: warm }
 

@@ -2,6 +2,7 @@ import icons { Icon }
 import widgets/toasts
 import ./art/backdrop { Backdrop }
 import ./board { Board }
+import ./chronicle { Chronicle }
 import ./hand { Hand }
 import ./session
 
@@ -12,7 +13,7 @@ view Page() {
     <main class="game">
       <div class="stage"><Board/></div>
       <div class="tray">
-        if session.game.is_night {
+        if session.is_night {
           <button on.click={session.greet_dawn()}>"Greet the morning"</button>
         } else {
           <Hand/>
@@ -22,6 +23,7 @@ view Page() {
           "Undo"
         </button>
       </div>
+      <aside class="journal"><Chronicle/></aside>
     </main>
     <toasts.ToastList/>
   </div>

@@ -1,4 +1,4 @@
-import test_tabs { css, open_tab }
+import test_tabs { BrowserTab, css, open_tab, wait }
 import ./helpers { piece_at, place, plot }
 
 with test_tabs
@@ -27,4 +27,42 @@ test "a tile that doesn't suit the ground is refused with a reason" {
   place(tab, "Tanuki", "C1")
   expect tab.is_visible("The woods are too thick to build in.")
   expect tab.is_disabled("Undo")
+}
+
+// The tanuki are out of the founders' reach, so they stay furry until a house joins them.
+fn start_ripple(tab: BrowserTab) {
+  place(tab, "Tanuki", "C3")
+  place(tab, "Tanuki", "B3")
+  place(tab, "House", "A3")
+}
+
+test "a ripple is shown one change at a time, nearest first" {
+  tab = open_tab("/")
+  start_ripple(tab)
+  expect piece_at(tab, "B3") == "Tanuki"
+  wait(500ms)
+  expect (piece_at(tab, "B3"), piece_at(tab, "C3")) == ("Tanuki as a kettle", "Tanuki")
+  wait(500ms)
+  expect piece_at(tab, "C3") == "Tanuki as a well"
+  expect tab.texts(css(".order")) == ["1", "2"]
+  expect tab.texts(css(".chronicle small")) == ["+9 joy, +5 applause"]
+  expect tab.texts(css(".chronicle li"))
+    == ["The tanuki at B3 became a kettle.", "The tanuki at C3 became a well."]
+}
+
+test "Undo in the middle of a ripple stops it" {
+  tab = open_tab("/")
+  start_ripple(tab)
+  wait(500ms)
+  tab.click("Undo")
+  expect piece_at(tab, "B3") == "Tanuki" and tab.count(css(".order")) == 0
+  wait(2s)
+  expect piece_at(tab, "C3") == "Tanuki" and tab.is_visible("No tanuki changed.")
+}
+
+test "a tile that's placed in the middle of a ripple finishes it at once" {
+  tab = open_tab("/")
+  start_ripple(tab)
+  place(tab, "Kettle", "F1")
+  expect (piece_at(tab, "B3"), piece_at(tab, "C3")) == ("Tanuki as a kettle", "Tanuki as a well")
 }

@@ -1,12 +1,13 @@
 // The map, drawn from the back row to the front.
 import ./art/ground { Fades, Terrain, Woods, move_to, outline, x_of, y_of }
 import ./art/portrait { Figure }
+import ./marks { Ripple, Smoke }
 import ./rules/grid { Spot }
 import ./rules/land { Piece }
 import ./session
 import ./words
 
-live land = session.game.village.land
+live land = session.land
 live spots = grid.all_spots.filter(spot => @land[spot].ground != :sky)
 
 // The part of the picture to show, with room for roofs above the map and cliffs below it.
@@ -27,8 +28,13 @@ pub view Board() {
     for spot in @spots {
       <g transform={move_to(spot)} data-spot={grid.name_of(spot)}>
         if @land[spot].ground == :woods { <Woods spot={spot}/> }
-        if @land[spot].piece is some(piece) { <Standing piece={piece}/> }
+        if @land[spot].piece is some(piece) {
+          <Standing key={words.plot_name(@land[spot])} piece={piece}/>
+        }
       </g>
+    }
+    if session.is_rippling and session.game.turns.last() is some(turn) {
+      <Ripple key={turn.spot} turn={turn}/>
     }
   </svg>
 }
@@ -49,9 +55,11 @@ view PlotButton(spot: Spot) {
   />
 }
 
+// This is drawn afresh whenever the piece changes, which plays its entrance again.
 view Standing(piece: Piece) {
   <g transform="translate(0 18)">
     <ellipse class="shadow" cy="2" rx="36" ry="10"/>
-    <Figure piece={piece}/>
+    <g class="entrance"><Figure piece={piece}/></g>
+    if piece is :tanuki(_) { <Smoke/> }
   </g>
 }

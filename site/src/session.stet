@@ -1,6 +1,5 @@
 // The game that's being played, and what the player can do to it.
 import widgets/toasts
-import ./rules/game { Move }
 import ./rules/grid { Spot }
 import ./rules/land { Tile }
 import ./rules/play { Play }
@@ -8,6 +7,37 @@ import ./words
 
 pub var play = Play { setup: :festival(1) }
 pub live game = @play.game()
+
+// A turn is worked out all at once, and then shown a change at a time.
+var changes_to_come: Size = 0
+pub live land = @game.land_before_last(@changes_to_come)
+pub live is_rippling = show_ripple.running
+
+// The changes of the latest turn that have been shown so far.
+pub live changes = match @game.turns.last() {
+  some(turn) => turn.changes[..max(0, turn.changes.size - @changes_to_come)]
+  none => []
+}
+
+// The last turn of a day plays out before the sun goes down.
+pub live is_night = @game.is_night and not @is_rippling
+
+action show_ripple(count: Size) {
+  restart if running
+
+  @changes_to_come = count
+  while @changes_to_come > 0 {
+    await sleep(450ms)
+    @changes_to_come -= 1
+  }
+
+  await sleep(1s)
+}
+
+fn end_ripple() {
+  show_ripple.stop()
+  @changes_to_come = 0
+}
 
 // The tile in hand is the one that was last chosen, until those run out.
 var chosen: Tile? = none
@@ -20,15 +50,19 @@ pub live tile = if @chosen is some(chosen) and @game.hand.has(chosen) {
 
 pub fn choose(choice: Tile) { @chosen = choice }
 
-fn make(move: Move) -> Bool { @play.make(move) is not none }
-
 pub fn place_at(spot: Spot) {
   held = @tile else return
   plot = @game.village.land[spot]
   if plot.piece is not none or @game.is_night { return }
-  if not make(:place(held, spot)) { toasts.show(words.refusal(held, plot.ground), duration: 3s) }
+  match @play.make(:place(held, spot)) {
+    some(next) => show_ripple(next.turns.last()?.changes.size else 0)
+    none => toasts.show(words.refusal(held, plot.ground), duration: 3s)
+  }
 }
 
-pub fn greet_dawn() { _ = make(:dawn) }
+pub fn greet_dawn() { _ = @play.make(:dawn) }
 
-pub fn undo() { @play.undo() }
+pub fn undo() {
+  end_ripple()
+  @play.undo()
+}

@@ -2,6 +2,7 @@
 import ./rules/forms { Shape }
 import ./rules/grid { Spot }
 import ./rules/land { Ground, Plot, Tile }
+import ./rules/ripple { Change }
 
 pub fn capitalized(text: Str) -> Text { text.first_bytes(1).upper_ascii() + text[1..] }
 
@@ -45,4 +46,19 @@ pub table refusal(tile: Tile, ground: Ground) -> Str {
   _                  | :woods => "The woods are too thick to build in."
   :building(:bridge) | _      => "A footbridge has to go on the stream."
   _                  | _      => "Only a footbridge or a tanuki can go on the stream."
+}
+
+pub fn signed(number: Int) -> Text {
+  if number < 0 { "−{-number}" } else { "+{number}" }
+}
+
+pub fn change_told(change: Change) -> Text {
+  verb = if change.to.size > 1 { "got stuck as" } else { "became" }
+  was = match change.from {
+    [] => "tanuki"
+    [form] => form.noun
+    else => "hybrid"
+  }
+
+  "The {was} at {grid.name_of(change.spot)} {verb} {shape_name(change.to)}."
 }

@@ -17,3 +17,11 @@
 }
 
 .plot.open { cursor: pointer; }
+
+.board text { font-weight: 800; text-anchor: middle; }
+.smoke, .ring { opacity: 0; }
+.smoke circle { fill: #fffdf6; stroke: none; }
+.ring { fill: none; stroke: #fff; stroke-width: 7; }
+.gain { fill: #b8402a; stroke: var(--washi); stroke-width: 6; paint-order: stroke; font-size: 22px; }
+.order circle { fill: var(--sumi); stroke: var(--washi); }
+.order text { fill: var(--washi); font-size: 14px; }

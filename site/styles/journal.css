@@ -1,0 +1,33 @@
+.journal {
+  grid-area: journal;
+  display: flex;
+  flex-direction: column;
+  gap: .7rem;
+  /* The padding keeps the notes' shadows from being cut off when this scrolls. */
+  margin: -.5rem -1rem -1rem;
+  padding: .5rem 1rem 1rem;
+  overflow-y: auto;
+  scrollbar-width: thin;
+}
+
+.note {
+  display: grid;
+  gap: .5rem;
+  padding: .9rem 1.1rem;
+  border-radius: 14px;
+  background: var(--washi);
+  box-shadow: var(--lift);
+  color: var(--sumi);
+  font-size: .92rem;
+  line-height: 1.4;
+}
+
+.note :is(h2, h3, p, ol, ul, dl) { margin: 0; }
+.note h2 { font-size: 1.35rem; }
+.note h3 { display: flex; flex-wrap: wrap; justify-content: space-between; align-items: baseline; gap: 0 .5rem; font-size: 1.08rem; }
+.note small { color: var(--faded); font: 600 .82rem var(--font-sans); }
+
+.pictured { display: grid; gap: .3rem; padding: 0; list-style: none; }
+.pictured:empty { display: none; }
+.pictured li { display: flex; align-items: center; gap: .6rem; margin: 0; }
+.pictured .portrait { width: 1.9rem; height: 1.9rem; }
