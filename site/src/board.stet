@@ -2,13 +2,13 @@
 import ./art/ground { Fades, Terrain, Woods, move_to, outline, x_of, y_of }
 import ./art/portrait { Figure }
 import ./marks { Ripple, Smoke }
+import ./pointer
 import ./rules/grid { Spot }
 import ./rules/land { Piece }
 import ./session
 import ./words
 
 live land = session.land
-live spots = grid.all_spots.filter(spot => @land[spot].ground != :sky)
 
 // The part of the picture to show, with room for roofs above the map and cliffs below it.
 fn frame(spots: [Spot]) -> Text {
@@ -19,13 +19,16 @@ fn frame(spots: [Spot]) -> Text {
 }
 
 pub view Board() {
-  <svg class="board painted" viewBox={frame(@spots)} role="group" aria-label="The village">
+  <svg class="board painted" viewBox={frame(session.spots)} role="group" aria-label="The village">
     <Fades/>
-    for spot in @spots {
+    for spot in session.spots {
       <g transform={move_to(spot)}><Terrain spot={spot} ground={@land[spot].ground}/></g>
     }
-    for spot in @spots { <PlotButton spot={spot}/> }
-    for spot in @spots {
+    for spot in session.spots { <PlotButton spot={spot}/> }
+    if pointer.spot is some(spot) {
+      <path class="cursor" d={outline} transform={move_to(spot)}/>
+    }
+    for spot in session.spots {
       <g transform={move_to(spot)} data-spot={grid.name_of(spot)}>
         if @land[spot].ground == :woods { <Woods spot={spot}/> }
         if @land[spot].piece is some(piece) {
@@ -51,7 +54,14 @@ view PlotButton(spot: Spot) {
     transform={move_to(spot)}
     role="button"
     aria-label={words.plot_label(@land[spot], spot)}
-    on.click={session.place_at(spot)}
+    tabindex={if pointer.tab_stop == spot { 0 } else { -1 }}
+    on.pointerenter={pointer.hover(event, spot)}
+    on.pointerleave={pointer.leave(event)}
+    on.pointerdown={pointer.press(event)}
+    on.click={pointer.click(spot)}
+    on.focus={pointer.focus(spot)}
+    on.blur={pointer.blur(spot)}
+    on.keydown={pointer.key_down(event, spot)}
   />
 }
 

@@ -25,3 +25,4 @@
 .gain { fill: #b8402a; stroke: var(--washi); stroke-width: 6; paint-order: stroke; font-size: 22px; }
 .order circle { fill: var(--sumi); stroke: var(--washi); }
 .order text { fill: var(--washi); font-size: 14px; }
+.cursor { fill: #ffffff4d; stroke: #fff; stroke-width: 4; }

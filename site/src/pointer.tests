@@ -1,0 +1,31 @@
+import test_tabs { css, open_blank_tab, open_tab }
+import ./helpers { piece_at, plot }
+
+with test_tabs
+
+test "the arrow keys walk the map without leaving it, and Enter places a tile" {
+  tab = open_tab("/")
+  tab.focus(plot("D4"))
+  for (key, reached) in [
+    ("up", "D3"), ("up", "D2"), ("up", "D1"), ("up", "D1"), ("left", "C1"), ("left", "B1"),
+    ("left", "B1"), ("down", "B2"), ("right", "C2"),
+  ] {
+    tab.press(key)
+    expect tab.is_focused(plot(reached))
+  }
+
+  tab.press("enter")
+  expect piece_at(tab, "C2") == "Tanuki"
+  expect tab.count(css(".plot[tabindex='0']")) == 1
+}
+
+test "a finger's first tap points, and a second on the same plot places" {
+  tab = open_blank_tab()
+  tab.add_touch_screen()
+  tab.visit("/")
+  tab.tap(plot("B3"))
+  tab.tap(plot("C3"))
+  expect tab.is_disabled("Undo") and tab.count(css(".cursor")) == 1
+  tab.tap(plot("C3"))
+  expect (piece_at(tab, "B3"), piece_at(tab, "C3")) == ("Meadow", "Tanuki")
+}
