@@ -4,6 +4,7 @@ import ./art/backdrop { Backdrop }
 import ./board { Board }
 import ./chronicle { Chronicle }
 import ./hand { Hand }
+import ./inspector { Inspector }
 import ./session
 
 view Page() {
@@ -23,7 +24,7 @@ view Page() {
           "Undo"
         </button>
       </div>
-      <aside class="journal"><Chronicle/></aside>
+      <aside class="journal"><Inspector/><Chronicle/></aside>
     </main>
     <toasts.ToastList/>
   </div>

@@ -1,6 +1,7 @@
 // The map, drawn from the back row to the front.
 import ./art/ground { Fades, Terrain, Woods, move_to, outline, x_of, y_of }
 import ./art/portrait { Figure }
+import ./bubbles { Bubble }
 import ./marks { Ripple, Smoke }
 import ./pointer
 import ./rules/grid { Spot }
@@ -35,6 +36,9 @@ pub view Board() {
           <Standing key={words.plot_name(@land[spot])} piece={piece}/>
         }
       </g>
+    }
+    if not session.is_night {
+      for spot in session.spots { <Bubble spot={spot}/> }
     }
     if session.is_rippling and session.game.turns.last() is some(turn) {
       <Ripple key={turn.spot} turn={turn}/>

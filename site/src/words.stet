@@ -1,7 +1,8 @@
 // The names and sentences that describe the game.
-import ./rules/forms { Shape }
+import ./rules/forms { Form, Shape, votes_for }
 import ./rules/grid { Spot }
 import ./rules/land { Ground, Plot, Tile }
+import ./rules/needs { Service }
 import ./rules/ripple { Change }
 
 pub fn capitalized(text: Str) -> Text { text.first_bytes(1).upper_ascii() + text[1..] }
@@ -61,4 +62,36 @@ pub fn change_told(change: Change) -> Text {
   }
 
   "The {was} at {grid.name_of(change.spot)} {verb} {shape_name(change.to)}."
+}
+
+pub fn tile_told(tile: Tile) -> Text {
+  :building(form) = tile
+    else return "It turns into whatever most of its neighbors ask for. It can go on a meadow or the stream."
+
+  wants = needs.usual_needs(form).map(need => "a {need.noun}")
+  if wants.is_empty() {
+    return "It gives {form.gift} to its neighbors, and needs nothing."
+  }
+
+  bank = if needs.needs_crossing(form) {
+    " By the stream, it wants a footbridge first."
+  } else {
+    ""
+  }
+
+  "It gives {form.gift} to its neighbors, and wants {wants.join(", then ")}.{bank}"
+}
+
+pub fn need_told(form: Form, service: Service) -> Text {
+  match service {
+    :lacking => "Wants a {form.noun}"
+    :badly => "Makes do with part of a {form.noun}"
+    :well => "Has a {form.noun}"
+  }
+}
+
+pub fn votes_told(votes: [Form]) -> Text {
+  if votes.is_empty() { return "Nobody next door is asking for anything." }
+  asked = Form.all.filter(form => votes.has(form)).sorted_by(form => -votes_for(form, votes))
+  "Votes: " + asked.map(form => "{votes_for(form, votes)} for a {form.noun}").join(", ") + "."
 }

@@ -26,3 +26,8 @@
 .order circle { fill: var(--sumi); stroke: var(--washi); }
 .order text { fill: var(--washi); font-size: 14px; }
 .cursor { fill: #ffffff4d; stroke: #fff; stroke-width: 4; }
+
+.bubble { transform-origin: -18px 18px; transition: scale .15s; }
+.balloon { fill: #fff; stroke: #8b7562; stroke-width: 1.4; }
+.bubble.vote { scale: 1.2; }
+.vote .balloon { fill: #fff3c4; stroke: #d98a0b; stroke-width: 2.4; }

@@ -31,3 +31,8 @@
 .pictured:empty { display: none; }
 .pictured li { display: flex; align-items: center; gap: .6rem; margin: 0; }
 .pictured .portrait { width: 1.9rem; height: 1.9rem; }
+
+.needs small { margin-left: auto; }
+.need-lacking .portrait { opacity: .45; }
+.need-lacking small { visibility: hidden; }
+.restless { color: var(--primary-text); }

@@ -1,0 +1,65 @@
+// Explains the plot that's pointed at, or else the tile in hand.
+import ./art/portrait { Portrait }
+import ./pointer
+import ./rules/forms { Form, Shape }
+import ./rules/grid { Spot }
+import ./rules/land { Tile }
+import ./rules/needs { Service }
+import ./rules/ripple
+import ./session
+import ./words
+
+pub view Inspector() {
+  if pointer.spot is some(spot) and session.land[spot].piece is not none {
+    <AboutPiece spot={spot}/>
+  } else if session.tile is some(tile) and not session.is_night {
+    <AboutTile tile={tile}/>
+  }
+}
+
+view AboutTile(tile: Tile) {
+  <section class="note inspector">
+    <h3>{words.tile_name(tile)}<small>"in your hand"</small></h3>
+    <p>{words.tile_told(tile)}</p>
+  </section>
+}
+
+view AboutPiece(spot: Spot) {
+  plot = session.land[spot]
+  wants = needs.needs_at(session.land, spot)
+
+  <section class="note inspector">
+    <h3>
+      {words.plot_name(plot)}
+      <small>"{grid.name_of(spot)}, {needs.joy_at(session.land, spot)} joy"</small>
+    </h3>
+    if plot.piece is some(:tanuki(shape)) { <Requests spot={spot} shape={shape}/> }
+    if wants.is_empty() and plot.form() is some(form) {
+      <p>"It gives {form.gift}, and needs nothing."</p>
+    }
+    <ul class="pictured needs">
+      for form in wants key form.name {
+        <Need form={form} service={needs.service_at(session.land, spot, form)}/>
+      }
+    </ul>
+  </section>
+}
+
+view Requests(spot: Spot, shape: Shape) {
+  wanted = ripple.wanted_shape(session.land, spot)
+
+  <p>{words.votes_told(needs.votes(session.land, spot))}</p>
+  if wanted != shape and not session.is_rippling {
+    <p class="restless">
+      "It has had its go this turn, but it's itching to be {words.shape_name(wanted)}."
+    </p>
+  }
+}
+
+view Need(form: Form, service: Service) {
+  <li class="need-{service.name}">
+    <Portrait piece={:building(form)}/>
+    {words.need_told(form, service)}
+    <small>"+{service.joy}"</small>
+  </li>
+}
