@@ -2,6 +2,7 @@
 import ./art/ground { Fades, Terrain, Woods, move_to, outline, x_of, y_of }
 import ./art/portrait { Figure }
 import ./bubbles { Bubble }
+import ./forecast
 import ./marks { Ripple, Smoke }
 import ./pointer
 import ./rules/grid { Spot }
@@ -32,9 +33,11 @@ pub view Board() {
     for spot in session.spots {
       <g transform={move_to(spot)} data-spot={grid.name_of(spot)}>
         if @land[spot].ground == :woods { <Woods spot={spot}/> }
+        ghost = forecast.ghost_at(spot)
         if @land[spot].piece is some(piece) {
-          <Standing key={words.plot_name(@land[spot])} piece={piece}/>
+          <Standing key={words.plot_name(@land[spot])} piece={piece} is_hidden={ghost is not none}/>
         }
+        if ghost is some(piece) { <forecast.Ghost piece={piece}/> }
       </g>
     }
     if not session.is_night {
@@ -43,6 +46,7 @@ pub view Board() {
     if session.is_rippling and session.game.turns.last() is some(turn) {
       <Ripple key={turn.spot} turn={turn}/>
     }
+    <forecast.Marks/>
   </svg>
 }
 
@@ -70,8 +74,8 @@ view PlotButton(spot: Spot) {
 }
 
 // This is drawn afresh whenever the piece changes, which plays its entrance again.
-view Standing(piece: Piece) {
-  <g transform="translate(0 18)">
+view Standing(piece: Piece, is_hidden: Bool) {
+  <g class.outgoing={is_hidden} transform="translate(0 18)">
     <ellipse class="shadow" cy="2" rx="36" ry="10"/>
     <g class="entrance"><Figure piece={piece}/></g>
     if piece is :tanuki(_) { <Smoke/> }

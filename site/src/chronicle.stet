@@ -1,27 +1,42 @@
-// Tells what the latest turn did, as it's shown on the map.
+// Tells what the tile in hand would do, or else what the latest turn did.
 import ./art/portrait { Portrait }
-import ./rules/game { applause_for }
+import ./forecast
+import ./rules/game { Turn, applause_for }
 import ./rules/grid
+import ./rules/ripple { Change }
 import ./session
-import ./words
+import ./words { Tense }
 
 pub view Chronicle() {
-  turn = session.game.turns.last() else return
-  applause = applause_for(session.changes)
+  if forecast.turn is some(turn) {
+    <section class="note chronicle foreseen">
+      <Account turn={turn} changes={turn.changes} tense={:would}/>
+    </section>
+  }
+  <div aria-live="polite">
+    if session.game.turns.last() is some(turn) {
+      <section class="note chronicle past">
+        <Account turn={turn} changes={session.changes} tense={:did}/>
+      </section>
+    }
+  </div>
+}
 
-  <section class="note chronicle" aria-live="polite">
-    <h3>
-      "{words.tile_name(turn.tile)} at {grid.name_of(turn.spot)}"
-      <small>
-        "{words.signed(turn.joy_gained)} joy"
-        if applause > 0 { ", +{applause} applause" }
-      </small>
-    </h3>
-    if turn.changes.is_empty() { <p>"No tanuki changed."</p> }
-    <ol class="pictured">
-      for i, change in session.changes key i {
-        <li><Portrait piece={:tanuki(change.to)}/>{words.change_told(change)}</li>
-      }
-    </ol>
-  </section>
+view Account(turn: Turn, changes: [Change], tense: Tense) {
+  applause = applause_for(changes)
+
+  <h3>
+    "{words.tile_name(turn.tile)} at {grid.name_of(turn.spot)}"
+    if tense == :would { "?" }
+    <small>
+      "{words.signed(turn.joy_gained)} joy"
+      if applause > 0 { ", +{applause} applause" }
+    </small>
+  </h3>
+  if turn.changes.is_empty() { <p>{tense.no_change}</p> }
+  <ol class="pictured">
+    for i, change in changes key i {
+      <li><Portrait piece={:tanuki(change.to)}/>{words.change_told(change, tense)}</li>
+    }
+  </ol>
 }

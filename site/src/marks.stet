@@ -29,7 +29,7 @@ pub view Ripple(turn: Turn) {
   }
 }
 
-view Number(number: Int) {
+pub view Number(number: Int) {
   <g class="order" transform="translate(-30 -34)">
     <circle r="11"/>
     <text y="5">{number}</text>

@@ -53,8 +53,13 @@ pub fn signed(number: Int) -> Text {
   if number < 0 { "−{-number}" } else { "+{number}" }
 }
 
-pub fn change_told(change: Change) -> Text {
-  verb = if change.to.size > 1 { "got stuck as" } else { "became" }
+pub table Tense | become: Str    | get_stuck: Str       | no_change: Str {
+  did           | "became"       | "got stuck as"       | "No tanuki changed."
+  would         | "would become" | "would get stuck as" | "No tanuki would change."
+}
+
+pub fn change_told(change: Change, tense: Tense) -> Text {
+  verb = if change.to.size > 1 { tense.get_stuck } else { tense.become }
   was = match change.from {
     [] => "tanuki"
     [form] => form.noun

@@ -31,3 +31,9 @@
 .balloon { fill: #fff; stroke: #8b7562; stroke-width: 1.4; }
 .bubble.vote { scale: 1.2; }
 .vote .balloon { fill: #fff3c4; stroke: #d98a0b; stroke-width: 2.4; }
+
+.outgoing { opacity: 0; }
+.ghost-piece { opacity: .78; }
+.promise rect { fill: #2f6b45; stroke: var(--washi); }
+.promise.loss rect { fill: #a32f2f; }
+.promise text { fill: #fff; font-size: 13px; }

@@ -36,3 +36,4 @@
 .need-lacking .portrait { opacity: .45; }
 .need-lacking small { visibility: hidden; }
 .restless { color: var(--primary-text); }
+.foreseen { outline: 2px dashed var(--gold); outline-offset: -6px; }

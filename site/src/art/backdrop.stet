@@ -19,16 +19,18 @@ pub view Backdrop() {
         <circle cx={star * star * 137 % 1600} cy={star * 211 % 430} r={1.0 + F64(star % 3) * 0.5}/>
       }
     </g>
-    <circle class="sun" cx="960" cy="190" r="74"/>
+    <circle class="sun" cx="1050" cy="180" r="74"/>
     <g class="moon">
-      <circle class="halo" cx="930" cy="160" r="100"/>
-      <circle cx="930" cy="160" r="66"/>
+      <circle class="halo" cx="1050" cy="160" r="100"/>
+      <circle cx="1050" cy="160" r="66"/>
     </g>
-    <path class="peak" d="M-60 600Q190 400 300 150l26 8 22-10 28 6Q500 400 800 600Z"/>
-    <path
-      class="snow"
-      d="M300 150l26 8 22-10 28 6Q402 206 436 256l-42-22-12 36-30-38-26 44-18-42-34 30 4-26-30 14Q278 200 300 150Z"
-    />
+    <g transform="translate(-190 -20)">
+      <path class="peak" d="M-60 600Q190 400 300 150l26 8 22-10 28 6Q500 400 800 600Z"/>
+      <path
+        class="snow"
+        d="M300 150l26 8 22-10 28 6Q402 206 436 256l-42-22-12 36-30-38-26 44-18-42-34 30 4-26-30 14Q278 200 300 150Z"
+      />
+    </g>
     <path
       class="ridge far"
       d="M0 430Q90 340 170 390T370 400Q520 280 640 360T860 330Q1010 210 1130 320T1380 300Q1500 210 1600 280V900H0Z"
@@ -41,7 +43,10 @@ pub view Backdrop() {
       d="M0 500Q130 420 260 520T560 520Q760 420 940 510T1300 470Q1470 380 1600 460V900H0Z"
     />
     <rect y="480" width="1600" height="290" fill="url(#mist)"/>
-    <path class="ridge near" d="M0 640Q140 600 300 720T800 750T1300 720Q1480 590 1600 630V900H0Z"/>
+    <path
+      class="ridge near"
+      d="M0 640Q140 600 300 720Q520 860 800 790Q1060 830 1300 690Q1470 590 1600 630V900H0Z"
+    />
     <rect y="640" width="1600" height="400" fill="url(#mist)"/>
     <Cloud x={-40} y={700}/>
     <Cloud x={900} y={770}/>
