@@ -5,6 +5,7 @@
 @import "./styles/board.css";
 @import "./styles/tray.css";
 @import "./styles/journal.css";
+@import "./styles/night.css";
 @import "./styles/motion.css";
 
 @palette { color: #b8402a; gray: warm }
@@ -21,3 +22,5 @@
 }
 
 .portrait { flex: none; overflow: visible; }
+
+h1, h2, h3 { font-family: var(--font-heading); letter-spacing: 0; }

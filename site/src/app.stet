@@ -3,19 +3,20 @@ import widgets/toasts
 import ./art/backdrop { Backdrop }
 import ./board { Board }
 import ./chronicle { Chronicle }
+import ./festival
 import ./hand { Hand }
 import ./inspector { Inspector }
 import ./session
 
 view Page() {
-  <div class="page light">
+  <div class="page light" class.night={session.is_night}>
     <Backdrop/>
     <header class="masthead"><h1>"The Teakettle Village"</h1></header>
     <main class="game">
       <div class="stage"><Board/></div>
       <div class="tray">
         if session.is_night {
-          <button on.click={session.greet_dawn()}>"Greet the morning"</button>
+          <festival.Nightfall/>
         } else {
           <Hand/>
         }
@@ -24,7 +25,7 @@ view Page() {
           "Undo"
         </button>
       </div>
-      <aside class="journal"><Inspector/><Chronicle/></aside>
+      <aside class="journal"><festival.Story/><Inspector/><Chronicle/></aside>
     </main>
     <toasts.ToastList/>
   </div>

@@ -4,6 +4,7 @@ import ./art/portrait { Figure }
 import ./bubbles { Bubble }
 import ./forecast
 import ./marks { Ripple, Smoke }
+import ./night { Fireflies, Glow, NightPlot }
 import ./pointer
 import ./rules/grid { Spot }
 import ./rules/land { Piece }
@@ -23,6 +24,7 @@ fn frame(spots: [Spot]) -> Text {
 pub view Board() {
   <svg class="board painted" viewBox={frame(session.spots)} role="group" aria-label="The village">
     <Fades/>
+    <Glow/>
     for spot in session.spots {
       <g transform={move_to(spot)}><Terrain spot={spot} ground={@land[spot].ground}/></g>
     }
@@ -30,17 +32,10 @@ pub view Board() {
     if pointer.spot is some(spot) {
       <path class="cursor" d={outline} transform={move_to(spot)}/>
     }
-    for spot in session.spots {
-      <g transform={move_to(spot)} data-spot={grid.name_of(spot)}>
-        if @land[spot].ground == :woods { <Woods spot={spot}/> }
-        ghost = forecast.ghost_at(spot)
-        if @land[spot].piece is some(piece) {
-          <Standing key={words.plot_name(@land[spot])} piece={piece} is_hidden={ghost is not none}/>
-        }
-        if ghost is some(piece) { <forecast.Ghost piece={piece}/> }
-      </g>
-    }
-    if not session.is_night {
+    for spot in session.spots { <Occupant spot={spot}/> }
+    if session.is_night {
+      <Fireflies spots={session.spots}/>
+    } else {
       for spot in session.spots { <Bubble spot={spot}/> }
     }
     if session.is_rippling and session.game.turns.last() is some(turn) {
@@ -61,7 +56,7 @@ view PlotButton(spot: Spot) {
     d={outline}
     transform={move_to(spot)}
     role="button"
-    aria-label={words.plot_label(@land[spot], spot)}
+    aria-label={words.plot_label(@land[spot], spot, session.is_night)}
     tabindex={if pointer.tab_stop == spot { 0 } else { -1 }}
     on.pointerenter={pointer.hover(event, spot)}
     on.pointerleave={pointer.leave(event)}
@@ -71,6 +66,21 @@ view PlotButton(spot: Spot) {
     on.blur={pointer.blur(spot)}
     on.keydown={pointer.key_down(event, spot)}
   />
+}
+
+view Occupant(spot: Spot) {
+  plot = @land[spot]
+  ghost = forecast.ghost_at(spot)
+  is_dancing = session.is_night and plot.has_tanuki()
+
+  <g transform={move_to(spot)} data-spot={grid.name_of(spot)}>
+    if plot.ground == :woods { <Woods spot={spot}/> }
+    if session.is_night { <NightPlot plot={plot} spot={spot}/> }
+    if not is_dancing and plot.piece is some(piece) {
+      <Standing key={words.plot_name(plot)} piece={piece} is_hidden={ghost is not none}/>
+    }
+    if ghost is some(piece) { <forecast.Ghost piece={piece}/> }
+  </g>
 }
 
 // This is drawn afresh whenever the piece changes, which plays its entrance again.

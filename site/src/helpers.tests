@@ -1,4 +1,7 @@
-import test_tabs { BrowserTab, css }
+import test_tabs { BrowserTab, css, wait }
+import ./rules/game { Move }
+import ./rules/grid
+import ./words
 
 // A plot is found by its name, such as "C4", whatever stands on it.
 pub fn plot(name: Str) -> Text { css(".plot[aria-label^='{name}:']") }
@@ -12,4 +15,17 @@ pub fn piece_at(tab: BrowserTab, name: Str) -> Text {
 pub fn place(tab: BrowserTab, tile: Str, name: Str) {
   tab.click(css(".tile[aria-label='{tile}']"))
   tab.click(plot(name))
+}
+
+// Makes these moves as a person would, and waits for each ripple to end.
+pub fn act_out(tab: BrowserTab, moves: [Move]) {
+  for move in moves {
+    match move {
+      :place(tile, spot) => place(tab, words.tile_name(tile), grid.name_of(spot))
+      :dusk => tab.click("Call the night")
+      :dawn => tab.click("Greet the morning")
+    }
+
+    wait(10s)
+  }
 }

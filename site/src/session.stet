@@ -2,7 +2,7 @@
 import widgets/toasts
 import ./rules/grid { Spot }
 import ./rules/land { Tile }
-import ./rules/play { Play }
+import ./rules/play { Play, Setup }
 import ./words
 
 pub var play = Play { setup: :festival(1) }
@@ -22,6 +22,10 @@ pub live changes = match @game.turns.last() {
 
 // The last turn of a day plays out before the sun goes down.
 pub live is_night = @game.is_night and not @is_rippling
+
+// The nights that the player has seen, which leaves out one that's about to fall.
+pub live nights =
+  @game.nights[..@game.nights.size - if @game.is_night and not @is_night { 1 } else { 0 }]
 
 action show_ripple(count: Size) {
   restart if running
@@ -66,4 +70,10 @@ pub fn greet_dawn() { _ = @play.make(:dawn) }
 pub fn undo() {
   end_ripple()
   @play.undo()
+}
+
+pub fn start(setup: Setup) {
+  end_ripple()
+  @chosen = none
+  @play = Play { setup }
 }

@@ -1,7 +1,7 @@
 // The names and sentences that describe the game.
 import ./rules/forms { Form, Shape, votes_for }
 import ./rules/grid { Spot }
-import ./rules/land { Ground, Plot, Tile }
+import ./rules/land { Ground, Land, Plot, Tile }
 import ./rules/needs { Service }
 import ./rules/ripple { Change }
 
@@ -40,7 +40,10 @@ pub fn plot_name(plot: Plot) -> Text {
   }
 }
 
-pub fn plot_label(plot: Plot, spot: Spot) -> Text { "{grid.name_of(spot)}: {plot_name(plot)}" }
+pub fn plot_label(plot: Plot, spot: Spot, is_night: Bool) -> Text {
+  name: Text = if is_night and plot.has_tanuki() { "Dancing tanuki" } else { plot_name(plot) }
+  "{grid.name_of(spot)}: {name}"
+}
 
 // Why a tile can't go on an empty plot.
 pub table refusal(tile: Tile, ground: Ground) -> Str {
@@ -99,4 +102,22 @@ pub fn votes_told(votes: [Form]) -> Text {
   if votes.is_empty() { return "Nobody next door is asking for anything." }
   asked = Form.all.filter(form => votes.has(form)).sorted_by(form => -votes_for(form, votes))
   "Votes: " + asked.map(form => "{votes_for(form, votes)} for a {form.noun}").join(", ") + "."
+}
+
+pub fn dance_told(land: Land) -> Text {
+  match land.count(plot => plot.has_tanuki()) {
+    0 => "The village sleeps, with no tanuki to dance."
+    1 => "The disguise drops, and one tanuki drums on its belly."
+    count => "The disguises drop, and {count} tanuki drum on their bellies."
+  }
+}
+
+pub fn verdict(score: Int, fox_score: Int) -> Str {
+  if score > fox_score { return "You outfoxed the fox!" }
+  if score == fox_score { return "An exact tie. How tanuki of you." }
+  if score * 10 >= fox_score * 9 {
+    "The fox wins by a whisker."
+  } else {
+    "The fox wins this valley."
+  }
 }

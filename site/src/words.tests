@@ -3,3 +3,10 @@ test "a shape is named by its parts" {
   expect shape_name([:kettle, :bridge]) == "half kettle and half footbridge"
   expect shape_name([:house, :well, :shrine]) == "part house, part well and part shrine"
 }
+
+test "the verdict depends on how near the fox's score you came" {
+  expect verdict(401, 400) == "You outfoxed the fox!"
+  expect verdict(400, 400) == "An exact tie. How tanuki of you."
+  expect verdict(360, 400) == "The fox wins by a whisker."
+  expect verdict(359, 400) == "The fox wins this valley."
+}

@@ -5,7 +5,8 @@
   z-index: -1;
   width: 100%;
   height: 100%;
-  background: linear-gradient(#f6d9b4, #fdf0da 45%);
+  background: #f6d9b4 linear-gradient(#fff0, #fff2 45%);
+  transition: background-color 1.2s;
 }
 
 .backdrop * { transition: fill 1.2s, stroke 1.2s, stop-color 1.2s, opacity 1.2s, translate 1.6s; }

@@ -37,3 +37,15 @@
 .need-lacking small { visibility: hidden; }
 .restless { color: var(--primary-text); }
 .foreseen { outline: 2px dashed var(--gold); outline-offset: -6px; }
+
+.eyebrow { color: var(--primary-text); font-size: .75rem; font-weight: 700; letter-spacing: .09em; text-transform: uppercase; }
+.eyebrow + h2 { margin-top: -.4rem; }
+
+.figures { display: flex; padding-top: .6rem; border-top: 1px solid var(--rule); text-align: center; }
+.figures div { flex: 1; }
+.figures dt { color: var(--faded); font-size: .8rem; font-weight: 400; }
+.figures dd { margin: 0; font-size: 1.5rem; font-weight: 700; font-variant-numeric: tabular-nums; line-height: 1.2; }
+
+.moons { display: flex; justify-content: space-around; padding: 0; list-style: none; }
+.moons li { display: grid; place-items: center; width: 2.5rem; height: 2.5rem; margin: 0; border-radius: 50%; background: #f1e5cd; color: var(--faded); font-weight: 700; }
+.moons .risen { background: #27326b; color: #fff3c9; }

@@ -8,6 +8,10 @@
   .board .hybrid { animation: teeter 1.7s ease-in-out infinite alternate; }
   .board .eyes { animation: blink 5s infinite; }
   .board .steam { animation: steam 2.4s ease-out infinite; }
+  .dancer { animation: dance .6s var(--beat) ease-in-out infinite alternate; }
+  .fan-arm { animation: wag .3s var(--beat) ease-in-out infinite alternate; transform-origin: -14px -26px; }
+  .drum-arm { animation: drum .3s var(--beat) ease-in infinite alternate; transform-origin: 18px -27px; }
+  .firefly { animation: wander 4s var(--beat) ease-in-out infinite alternate; }
   .falling { animation: fall 1s linear infinite; }
   .wave { animation: bob 2.6s ease-in-out infinite alternate; }
 }
@@ -22,3 +26,6 @@
 @keyframes steam { from { opacity: 0; translate: 0 5px; } 40% { opacity: 1; } to { opacity: 0; translate: -2px -7px; } }
 @keyframes fall { to { stroke-dashoffset: -32; } }
 @keyframes bob { from { translate: -3px 0; } to { translate: 3px 2px; } }
+@keyframes dance { from { rotate: -11deg; translate: -7px 0; } 50% { translate: 0 -11px; } to { rotate: 11deg; translate: 7px 0; } }
+@keyframes drum { from { rotate: -70deg; } }
+@keyframes wander { from { opacity: .1; } 50% { opacity: 1; translate: 14px -8px; } to { opacity: .3; translate: 6px -26px; } }

@@ -7,8 +7,8 @@
 }
 
 :where(.painted) :where(path, rect, circle, ellipse) {
-  fill: color-mix(in srgb, var(--paint, transparent), #141b4d var(--dusk, 0%));
-  stroke: color-mix(in srgb, var(--ink), #141b4d var(--dusk, 0%));
+  fill: color-mix(in srgb, var(--paint, transparent), #0d1f66 var(--dusk, 0%));
+  stroke: color-mix(in srgb, var(--ink), #0d1f66 var(--dusk, 0%));
 }
 
 .plaster { --paint: #fbf1dc; }
@@ -58,7 +58,7 @@
 .steam { fill: none; stroke-width: 3; }
 .falling { stroke-width: 3; stroke-dasharray: 14 18; opacity: .8; }
 
-.painted stop { stop-color: color-mix(in srgb, var(--paint), #141b4d var(--dusk, 0%)); }
+.painted stop { stop-color: color-mix(in srgb, var(--paint), #0d1f66 var(--dusk, 0%)); }
 .left-face { fill: url(#cliff); }
 .right-face { fill: url(#cliff-shade); }
 .falls-face { fill: url(#falls); }

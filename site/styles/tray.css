@@ -40,3 +40,7 @@
   background: var(--sumi);
   color: var(--washi);
 }
+
+.note.banner { display: flex; flex-wrap: wrap; align-items: center; justify-content: center; gap: .6rem 1rem; }
+.banner > div { flex: 1 1 auto; }
+.banner p { max-width: 26rem; }

@@ -1,0 +1,10 @@
+// Takes the place of the hand at night, so that it doesn't cover the dance.
+pub view Banner(title: Str, detail: Str, children: view()) {
+  <section class="note banner">
+    <div role="status">
+      <h2>{title}</h2>
+      <p>{detail}</p>
+    </div>
+    children()
+  </section>
+}

@@ -1,0 +1,58 @@
+// The festival: five days of building, to outscore the fox.
+import ./banner { Banner }
+import ./rules/fox
+import ./rules/needs { total_joy }
+import ./rules/valley
+import ./session
+import ./words
+
+live number = match session.play.setup {
+  :festival(number) => number
+  else => 1
+}
+
+live fox_score = fox.play_out(valley.festival(@number)).score()
+live score = session.nights.sum() + session.game.applause()
+
+pub view Story() {
+  <section class="note story">
+    <p class="eyebrow">"Valley {@number}"</p>
+    <h2>
+      if session.is_night { "Night" } else { "Day" } " {session.game.day()} of {valley.days}"
+    </h2>
+    <p>
+      "Each night adds the village's joy to your score, and ripples earn applause. The fox scored "
+      <b class="fox-score">{@fox_score}</b>
+      " with these same tiles."
+    </p>
+    <ol class="moons" aria-label="Joy on each night">
+      for night in 0..valley.days {
+        <li class.risen={night < session.nights.size}>
+          if session.nights.get(night) is some(joy) { {joy} } else { "·" }
+        </li>
+      }
+    </ol>
+    <dl class="figures">
+      <div><dt>"Joy now"</dt><dd>{total_joy(session.land)}</dd></div>
+      <div><dt>"Applause"</dt><dd>{session.game.applause()}</dd></div>
+      <div><dt>"Score"</dt><dd>{@score}</dd></div>
+    </dl>
+  </section>
+}
+
+pub view Nightfall() {
+  if session.game.is_over() {
+    <Banner
+      title={words.verdict(@score, @fox_score)}
+      detail="You scored {@score}, and the fox scored {@fox_score}."
+    >
+      <button class="primary" autofocus on.click={session.start(:festival(@number + 1))}>
+        "Next valley"
+      </button>
+    </Banner>
+  } else {
+    <Banner title="Pon poko pon! +{session.game.joy()}" detail={words.dance_told(session.land)}>
+      <button class="primary" autofocus on.click={session.greet_dawn()}>"Greet the morning"</button>
+    </Banner>
+  }
+}

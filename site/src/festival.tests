@@ -1,0 +1,59 @@
+import test_tabs { BrowserTab, css, open_tab, wait }
+import ./helpers { act_out, piece_at, place }
+import ./rules/game { Move }
+
+with test_tabs
+
+fn figures(tab: BrowserTab) -> List<Text> { tab.texts(css(".figures dd")) }
+
+// This leaves a kettle and a well by a house for 9 joy, after a ripple of two, and a hybrid that
+// brings 1 each to the shrine and the house by it. The real kettle is far from everyone.
+fn build_first_day(tab: BrowserTab) {
+  place(tab, "Tanuki", "C3")
+  place(tab, "Tanuki", "B3")
+  place(tab, "House", "A3")
+  place(tab, "Kettle", "F1")
+  place(tab, "Tanuki", "C6")
+}
+
+test "at night the disguises drop for a dance, and at dawn they're back" {
+  tab = open_tab("/")
+  build_first_day(tab)
+  expect tab.count(css(".dancer")) == 0 and figures(tab)[2] == "5"
+  wait(2s)
+  expect tab.is_visible("Night 1 of 5") and tab.is_visible("Pon poko pon! +11")
+  expect tab.is_visible("The disguises drop, and 3 tanuki drum on their bellies.")
+  expect tab.count(css(".board .dancer")) == 3
+    and tab.count(css(".board .disguise, .board .hybrid")) == 0
+  expect (piece_at(tab, "B3"), piece_at(tab, "F1")) == ("Dancing tanuki", "Kettle")
+  expect figures(tab) == ["11", "5", "16"]
+  expect tab.texts(css(".moons .risen")) == ["11"]
+
+  tab.click("Greet the morning")
+  expect tab.is_visible("Day 2 of 5") and tab.count(css(".dancer")) == 0
+  expect tab.count(css(".board .disguise")) == 2
+    and tab.count(css("[data-spot=C6] .hybrid .tail")) == 1
+  expect tab.texts(css(".tile")) == ["Tanuki ×3", "Footbridge", "House"]
+}
+
+test "Undo at night takes back the night's joy with the last tile" {
+  tab = open_tab("/")
+  build_first_day(tab)
+  wait(2s)
+  tab.click("Undo")
+  expect tab.is_visible("Day 1 of 5") and figures(tab) == ["9", "5", "5"]
+}
+
+test "copying the fox's moves ends in a tie with her, and then there's another valley" {
+  tab = open_tab("/")
+  her_game = fox.play_out(valley.festival(1))
+  for i, turn in her_game.turns {
+    if i > 0 and i % 5 == 0 { act_out(tab, [Move.dawn]) }
+    act_out(tab, [Move.place(turn.tile, turn.spot)])
+  }
+
+  total = her_game.score()
+  expect tab.is_visible("You scored {total}, and the fox scored {total}.")
+  tab.click("Next valley")
+  expect tab.is_visible("Valley 2") and figures(tab)[2] == "0" and tab.is_disabled("Undo")
+}
