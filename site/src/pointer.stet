@@ -1,11 +1,10 @@
 // Which plot the player is pointing at, by mouse, finger or keyboard.
-import ./rules/grid { Spot, across, row_of }
+import ./rules/grid { Spot, across, middle, row_of }
 import ./session
 
 pub var spot: Spot? = none
 
-// The one plot that the Tab key stops at. Every map includes the middle of the grid.
-const middle: Spot = 27
+// The one plot that the Tab key stops at.
 var last_focused = middle
 pub live tab_stop = if session.land[@last_focused].ground == :sky { middle } else { @last_focused }
 

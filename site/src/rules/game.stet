@@ -43,6 +43,8 @@ pub fn Game.joy(self) -> Int { total_joy(@village.land) }
 
 pub fn Game.applause(self) -> Int { @turns.sum(turn => applause_for(turn.changes)) }
 
+pub fn Game.longest_ripple(self) -> Int { @turns.map(turn => turn.changes.size).max() else 0 }
+
 pub fn Game.score(self) -> Int { @nights.sum() + @applause() }
 
 // The first day is day 1, and a night belongs to the day before it.

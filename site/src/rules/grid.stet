@@ -6,6 +6,9 @@ pub const spot_count = columns * rows
 
 pub type Spot = Int where 0 <= it < spot_count
 
+// Every map includes this spot.
+pub const middle: Spot = 27
+
 pub fn row_of(spot: Spot) -> Int { spot / columns }
 
 // How far across the map a spot is, in half steps. Neighbors in a row are two of them apart.
