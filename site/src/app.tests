@@ -1,10 +1,10 @@
-import test_tabs { BrowserTab, css, open_tab, wait }
-import ./helpers { piece_at, place, plot }
+import test_tabs { BrowserTab, css, wait }
+import ./helpers { open_festival, piece_at, place, plot }
 
 with test_tabs
 
 test "a tile goes from the hand to the map, and Undo brings it back" {
-  tab = open_tab("/")
+  tab = open_festival()
   expect tab.texts(css(".tile")) == ["Tanuki ×3", "Kettle", "House"] and tab.is_disabled("Undo")
   place(tab, "Kettle", "B3")
   expect piece_at(tab, "B3") == "Kettle"
@@ -15,13 +15,13 @@ test "a tile goes from the hand to the map, and Undo brings it back" {
 }
 
 test "a double click places one tile" {
-  tab = open_tab("/")
+  tab = open_festival()
   tab.double_click(plot("B3"))
   expect tab.texts(css(".tile .count")) == ["×2"]
 }
 
 test "a tile that doesn't suit the ground is refused with a reason" {
-  tab = open_tab("/")
+  tab = open_festival()
   place(tab, "House", "E3")
   expect tab.is_visible("Only a footbridge or a tanuki can go on the stream.")
   place(tab, "Tanuki", "C1")
@@ -37,7 +37,7 @@ fn start_ripple(tab: BrowserTab) {
 }
 
 test "a ripple is shown one change at a time, nearest first" {
-  tab = open_tab("/")
+  tab = open_festival()
   start_ripple(tab)
   expect piece_at(tab, "B3") == "Tanuki"
   wait(500ms)
@@ -51,7 +51,7 @@ test "a ripple is shown one change at a time, nearest first" {
 }
 
 test "Undo in the middle of a ripple stops it" {
-  tab = open_tab("/")
+  tab = open_festival()
   start_ripple(tab)
   wait(500ms)
   tab.click("Undo")
@@ -61,7 +61,7 @@ test "Undo in the middle of a ripple stops it" {
 }
 
 test "a tile that's placed in the middle of a ripple finishes it at once" {
-  tab = open_tab("/")
+  tab = open_festival()
   start_ripple(tab)
   place(tab, "Kettle", "F1")
   expect (piece_at(tab, "B3"), piece_at(tab, "C3")) == ("Tanuki as a kettle", "Tanuki as a well")

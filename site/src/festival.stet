@@ -1,22 +1,24 @@
 // The festival: five days of building, to outscore the fox.
 import ./banner { Banner }
+import ./restart { Restart }
 import ./rules/fox
 import ./rules/needs { total_joy }
 import ./rules/valley
 import ./session
 import ./words
 
-live number = match session.play.setup {
-  :festival(number) => number
-  else => 1
-}
-
-live fox_score = fox.play_out(valley.festival(@number)).score()
 live score = session.nights.sum() + session.game.applause()
+
+// She plays the whole festival to find this out, so it's only worked out when the valley changes.
+live fox_score = fox.play_out(valley.festival(@valley_number)).score()
+live valley_number = if session.play.setup is :festival(number) { number } else { 1 }
 
 pub view Story() {
   <section class="note story">
-    <p class="eyebrow">"Valley {@number}"</p>
+    <p class="eyebrow">
+      "Valley {@valley_number}"
+      if session.progress.best_scores.get(@valley_number) is some(best) { " · your best is {best}" }
+    </p>
     <h2>
       if session.is_night { "Night" } else { "Day" } " {session.game.day()} of {valley.days}"
     </h2>
@@ -37,6 +39,7 @@ pub view Story() {
       <div><dt>"Applause"</dt><dd>{session.game.applause()}</dd></div>
       <div><dt>"Score"</dt><dd>{@score}</dd></div>
     </dl>
+    <Restart same={:festival(@valley_number)} another={:festival(@valley_number + 1)}/>
   </section>
 }
 
@@ -46,7 +49,7 @@ pub view Nightfall() {
       title={words.verdict(@score, @fox_score)}
       detail="You scored {@score}, and the fox scored {@fox_score}."
     >
-      <button class="primary" autofocus on.click={session.start(:festival(@number + 1))}>
+      <button class="primary" autofocus on.click={session.start(:festival(@valley_number + 1))}>
         "Next valley"
       </button>
     </Banner>

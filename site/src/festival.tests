@@ -1,5 +1,5 @@
-import test_tabs { BrowserTab, css, open_tab, wait }
-import ./helpers { act_out, piece_at, place }
+import test_tabs { BrowserTab, css, wait }
+import ./helpers { open_festival, act_out, piece_at, place }
 import ./rules/game { Move }
 
 with test_tabs
@@ -17,7 +17,7 @@ fn build_first_day(tab: BrowserTab) {
 }
 
 test "at night the disguises drop for a dance, and at dawn they're back" {
-  tab = open_tab("/")
+  tab = open_festival()
   build_first_day(tab)
   expect tab.count(css(".dancer")) == 0 and figures(tab)[2] == "5"
   wait(2s)
@@ -37,7 +37,7 @@ test "at night the disguises drop for a dance, and at dawn they're back" {
 }
 
 test "Undo at night takes back the night's joy with the last tile" {
-  tab = open_tab("/")
+  tab = open_festival()
   build_first_day(tab)
   wait(2s)
   tab.click("Undo")
@@ -45,7 +45,7 @@ test "Undo at night takes back the night's joy with the last tile" {
 }
 
 test "copying the fox's moves ends in a tie with her, and then there's another valley" {
-  tab = open_tab("/")
+  tab = open_festival()
   her_game = fox.play_out(valley.festival(1))
   for i, turn in her_game.turns {
     if i > 0 and i % 5 == 0 { act_out(tab, [Move.dawn]) }

@@ -1,10 +1,10 @@
-import test_tabs { css, open_tab, wait }
-import ./helpers { piece_at, place, plot }
+import test_tabs { css, wait }
+import ./helpers { open_festival, piece_at, place, plot }
 
 with test_tabs
 
 test "pointing at a plot foretells the ripple without making it" {
-  tab = open_tab("/")
+  tab = open_festival()
   place(tab, "Tanuki", "C3")
   place(tab, "Tanuki", "B3")
   wait(2s)
@@ -22,7 +22,7 @@ test "pointing at a plot foretells the ripple without making it" {
 }
 
 test "a tile that would start a quarrel shows the joy that it costs" {
-  tab = open_tab("/")
+  tab = open_festival()
   place(tab, "Tanuki", "C4")
   wait(2s)
 

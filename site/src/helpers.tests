@@ -1,7 +1,15 @@
-import test_tabs { BrowserTab, css, wait }
+import test_tabs { BrowserTab, css, open_tab, wait }
 import ./rules/game { Move }
 import ./rules/grid
 import ./words
+
+// The first valley has a shrine at C5 and houses at B7 and G6. Its stream runs down columns E and
+// F.
+pub fn open_festival() -> BrowserTab {
+  tab = open_tab("/")
+  tab.click("Festival")
+  tab
+}
 
 // A plot is found by its name, such as "C4", whatever stands on it.
 pub fn plot(name: Str) -> Text { css(".plot[aria-label^='{name}:']") }

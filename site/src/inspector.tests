@@ -1,12 +1,12 @@
-import test_tabs { BrowserTab, css, open_tab, wait }
-import ./helpers { place, plot }
+import test_tabs { BrowserTab, css, wait }
+import ./helpers { open_festival, place, plot }
 
 with test_tabs
 
 fn shows_wish(tab: BrowserTab, wish: Str) -> Bool { tab.count(css("[data-wish='{wish}']")) == 1 }
 
 test "a bubble shows each piece's first unmet need" {
-  tab = open_tab("/")
+  tab = open_festival()
   expect tab.count(css(".bubble")) == 3
   expect shows_wish(tab, "C5 house")
     and shows_wish(tab, "B7 kettle")
@@ -16,7 +16,7 @@ test "a bubble shows each piece's first unmet need" {
 }
 
 test "pointing at a hybrid shows who asked for what, and its neighbors are only half served" {
-  tab = open_tab("/")
+  tab = open_festival()
   place(tab, "Tanuki", "C6")
   wait(2s)
   tab.hover(plot("C6"))
@@ -31,7 +31,7 @@ test "pointing at a hybrid shows who asked for what, and its neighbors are only 
 }
 
 test "a tanuki that heard a request too late says what it's waiting to become" {
-  tab = open_tab("/")
+  tab = open_festival()
   place(tab, "Tanuki", "C3")
   place(tab, "Tanuki", "C4")
   wait(3s)

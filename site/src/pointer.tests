@@ -1,10 +1,10 @@
-import test_tabs { css, open_blank_tab, open_tab }
-import ./helpers { piece_at, plot }
+import test_tabs { css, open_blank_tab }
+import ./helpers { open_festival, piece_at, plot }
 
 with test_tabs
 
 test "the arrow keys walk the map without leaving it, and Enter places a tile" {
-  tab = open_tab("/")
+  tab = open_festival()
   tab.focus(plot("D4"))
   for (key, reached) in [
     ("up", "D3"), ("up", "D2"), ("up", "D1"), ("up", "D1"), ("left", "C1"), ("left", "B1"),
@@ -23,6 +23,7 @@ test "a finger's first tap points, and a second on the same plot places" {
   tab = open_blank_tab()
   tab.add_touch_screen()
   tab.visit("/")
+  tab.tap("Festival")
   tab.tap(plot("B3"))
   tab.tap(plot("C3"))
   expect tab.is_disabled("Undo") and tab.count(css(".cursor")) == 1

@@ -1,11 +1,17 @@
 // The game that's being played, and what the player can do to it.
+import storage
 import widgets/toasts
+import ./rules/game { Move }
 import ./rules/grid { Spot }
 import ./rules/land { Tile }
-import ./rules/play { Play, Setup }
+import ./rules/play { Setup }
+import ./rules/progress { Mode, Progress, mode_of }
 import ./words
 
-pub var play = Play { setup: :festival(1) }
+live saved = storage.slot("teakettle-village", Progress {}, on.outside_change: end_ripple())
+pub live progress = @saved.value
+pub live play = @progress.current
+pub live mode = mode_of(@play.setup)
 pub live game = @play.game()
 
 // A turn is worked out all at once, and then shown a change at a time.
@@ -59,21 +65,32 @@ pub fn place_at(spot: Spot) {
   held = @tile else return
   plot = @game.village.land[spot]
   if plot.piece is not none or @game.is_night { return }
-  match @play.make(:place(held, spot)) {
-    some(next) => show_ripple(next.turns.last()?.changes.size else 0)
-    none => toasts.show(words.refusal(held, plot.ground), duration: 3s)
+  if make(:place(held, spot)) {
+    show_ripple(@game.turns.last()?.changes.size else 0)
+  } else {
+    toasts.show(words.refusal(held, plot.ground), duration: 3s)
   }
 }
 
-pub fn greet_dawn() { _ = @play.make(:dawn) }
+fn make(move: Move) -> Bool { @saved.change(it => it.make(move)) }
+
+pub fn greet_dawn() { _ = make(:dawn) }
+
+pub fn call_night() { _ = make(:dusk) }
 
 pub fn undo() {
   end_ripple()
-  @play.undo()
+  @saved.change(it => it.current.undo())
+}
+
+pub fn switch_to(next: Mode) {
+  end_ripple()
+  @chosen = none
+  @saved.change(it => it.switch_to(next))
 }
 
 pub fn start(setup: Setup) {
   end_ripple()
   @chosen = none
-  @play = Play { setup }
+  @saved.change(it => it.start(setup))
 }

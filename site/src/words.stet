@@ -1,9 +1,11 @@
 // The names and sentences that describe the game.
 import ./rules/forms { Form, Shape, votes_for }
+import ./rules/game { Game }
 import ./rules/grid { Spot }
 import ./rules/land { Ground, Land, Plot, Tile }
 import ./rules/needs { Service }
 import ./rules/ripple { Change }
+import ./rules/tales { Goal }
 
 pub fn capitalized(text: Str) -> Text { text.first_bytes(1).upper_ascii() + text[1..] }
 
@@ -119,5 +121,22 @@ pub fn verdict(score: Int, fox_score: Int) -> Str {
     "The fox wins by a whisker."
   } else {
     "The fox wins this valley."
+  }
+}
+
+pub fn goal_told(goal: Goal) -> Text {
+  match goal {
+    :joy(least) => "Bring the village {least} joy."
+    :hybrid(shape) => "Make a tanuki {shape_name(shape)}."
+    :ripple(least) => "Set off {least} changes with one tile."
+  }
+}
+
+pub fn shortfall(goal: Goal, game: Game) -> Text {
+  match goal {
+    :joy(least) => "The village has {game.joy()} joy, and was hoping for {least}."
+    :hybrid(shape) => "No tanuki ended the day {shape_name(shape)}."
+    :ripple(least) =>
+      "Your longest ripple was {game.longest_ripple()}, and they were hoping for {least}."
   }
 }

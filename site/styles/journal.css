@@ -49,3 +49,15 @@
 .moons { display: flex; justify-content: space-around; padding: 0; list-style: none; }
 .moons li { display: grid; place-items: center; width: 2.5rem; height: 2.5rem; margin: 0; border-radius: 50%; background: #f1e5cd; color: var(--faded); font-weight: 700; }
 .moons .risen { background: #27326b; color: #fff3c9; }
+
+.goal { display: flex; align-items: baseline; justify-content: space-between; gap: .6rem; padding: .5rem .7rem; border-radius: 8px; background: #fdeec4; }
+.goal small { white-space: nowrap; }
+.story details { padding: 0; border: 0; }
+.story summary { padding: 0; color: var(--faded); }
+
+.chapters { display: flex; justify-content: space-between; padding-top: .6rem; border-top: 1px solid var(--rule); }
+.chapters button { width: 2rem; height: 2rem; border-radius: 50%; background: #f1e5cd; font-weight: 700; text-align: center; }
+.chapters .won { background: #2f6b45; color: #fff; }
+.chapters [aria-current="true"] { box-shadow: 0 0 0 2px var(--washi), 0 0 0 4px var(--primary); }
+
+.restart { display: flex; justify-content: center; gap: .5rem; margin-bottom: -.3rem; }

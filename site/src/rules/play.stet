@@ -1,13 +1,15 @@
 // A game is kept as its start and a list of moves, which is small to save and easy to take back.
 import ./game { Game, Move }
+import ./tales { Tale }
 import ./valley
 
-pub type Setup = festival(Int) | sandbox(Int)
+pub type Setup = tale(Tale) | festival(Int) | sandbox(Int)
 
 pub data Play { setup: Setup, moves: List<Move> = [] }
 
 pub fn Setup.start(self) -> Game {
   match self {
+    :tale(tale) => tale.start()
     :festival(number) => valley.festival(number)
     :sandbox(number) => valley.sandbox(number)
   }

@@ -1,0 +1,30 @@
+// The buttons that give up a village, which ask first if there's anything to lose.
+import widgets/dialog
+import ./rules/play { Setup }
+import ./session
+
+pub view Restart(same: Setup, another: Setup) {
+  <div class="restart">
+    <button class="ghost small" disabled={not session.play.can_undo()} on.click={begin(same)}>
+      "Start over"
+    </button>
+    <button class="ghost small" on.click={begin(another)}>"Another valley"</button>
+  </div>
+}
+
+action begin(setup: Setup) {
+  skip if running
+
+  if session.play.can_undo() and not session.game.is_over() {
+    is_sure = await dialog.confirm(
+      "Leave this village?",
+      detail: "What you've built here won't be kept.",
+      accept: "Leave it",
+      decline: "Stay",
+      is_destructive: true,
+    )
+    if not is_sure { return }
+  }
+
+  session.start(setup)
+}

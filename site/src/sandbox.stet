@@ -1,0 +1,31 @@
+// Free building, with every tile to hand and nothing to win.
+import icons { Icon }
+import ./banner { Banner }
+import ./restart { Restart }
+import ./rules/needs { total_joy }
+import ./session
+import ./words
+
+pub view Story(number: Int) {
+  <section class="note story">
+    <p class="eyebrow">"Valley {number}"</p>
+    <h2>"Free build"</h2>
+    <p>
+      "Build whatever you like, and call the night when you'd like to see a dance. How long a ripple can you start?"
+    </p>
+    <dl class="figures">
+      <div><dt>"Joy now"</dt><dd>{total_joy(session.land)}</dd></div>
+      <div><dt>"Longest ripple"</dt><dd>{session.game.longest_ripple()}</dd></div>
+    </dl>
+    <button disabled={session.game.is_night} on.click={session.call_night()}>
+      <Icon name={icons.moon}/>"Call the night"
+    </button>
+    <Restart same={:sandbox(number)} another={:sandbox(number + 1)}/>
+  </section>
+}
+
+pub view Nightfall() {
+  <Banner title="Pon poko pon!" detail={words.dance_told(session.land)}>
+    <button class="primary" autofocus on.click={session.greet_dawn()}>"Greet the morning"</button>
+  </Banner>
+}

@@ -1,0 +1,67 @@
+import test_tabs { css, open_tab, wait }
+import ./helpers { open_festival, piece_at, place }
+
+with test_tabs
+
+test "a village and its Undo outlast a reload, even one in the middle of a ripple" {
+  tab = open_festival()
+  place(tab, "Tanuki", "C4")
+  tab.reload()
+  expect piece_at(tab, "C4") == "Tanuki as a house"
+  tab.click("Undo")
+  expect piece_at(tab, "C4") == "Meadow"
+}
+
+test "two tabs build the same village" {
+  first = open_festival()
+  second = open_tab("/")
+  place(first, "Tanuki", "C4")
+  wait(100ms)
+  place(second, "Kettle", "F1")
+  wait(100ms)
+  for tab in [first, second] {
+    expect (piece_at(tab, "C4"), piece_at(tab, "F1")) == ("Tanuki as a house", "Kettle")
+  }
+}
+
+test "the game goes on when it can't be saved" {
+  tab = open_festival()
+  tab.set_storage_full(true)
+  place(tab, "Kettle", "F1")
+  place(tab, "House", "B3")
+  expect (piece_at(tab, "F1"), piece_at(tab, "B3")) == ("Kettle", "House")
+}
+
+test "a damaged save starts again from the first tale" {
+  tab = open_festival()
+  tab.store(:local, "teakettle-village", `{"current":{"setup":{"tale":"lost"}}}`)
+  tab.reload()
+  expect tab.is_visible("Tea for Two")
+}
+
+test "leaving a half-built village asks first" {
+  tab = open_festival()
+  place(tab, "Kettle", "B3")
+  tab.click("Another valley")
+  tab.click("Stay")
+  expect piece_at(tab, "B3") == "Kettle"
+  tab.click("Start over")
+  tab.click("Leave it")
+  expect piece_at(tab, "B3") == "Meadow" and tab.is_visible("Valley 1")
+  tab.click("Another valley")
+  expect tab.is_visible("Valley 2")
+}
+
+test "free building has every tile, and a night whenever it's called" {
+  tab = open_tab("/")
+  tab.click("Free build")
+  place(tab, "Tanuki", "B3")
+  place(tab, "Tanuki", "C3")
+  place(tab, "Shrine", "A3")
+  wait(3s)
+  expect tab.count(css(".tile")) == 7 and tab.texts(css(".figures dd")) == ["12", "2"]
+  tab.click("Call the night")
+  expect tab.count(css(".dancer")) == 2
+  tab.click("Greet the morning")
+  expect piece_at(tab, "C3") == "Tanuki as a kettle"
+}

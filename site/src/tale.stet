@@ -1,0 +1,57 @@
+// The tales: small puzzles with a goal each.
+import ./banner { Banner }
+import ./rules/needs { total_joy }
+import ./rules/tales { Tale }
+import ./session
+import ./words
+
+pub view Story(tale: Tale) {
+  live puzzle = tale.puzzle()
+
+  <section class="note story">
+    <p class="eyebrow">"Tale {tale.number()} of {Tale.all.size}"</p>
+    <h2>{@puzzle.title}</h2>
+    <p>{@puzzle.story}</p>
+    <p class="goal">
+      <b>{words.goal_told(@puzzle.goal)}</b>
+      if @puzzle.goal is :joy(_) { <small>"Now {total_joy(session.land)}"</small> }
+    </p>
+    <details key={tale.name}><summary>"Hint"</summary><p>{@puzzle.hint}</p></details>
+    <nav class="chapters" aria-label="Tales">
+      for other in Tale.all { <Chapter tale={other} is_open={other == tale}/> }
+    </nav>
+  </section>
+}
+
+view Chapter(tale: Tale, is_open: Bool) {
+  live is_won = session.progress.tales_won.has(tale)
+
+  <button
+    class="plain"
+    class.won={@is_won}
+    aria-current={is_open}
+    aria-label="Tale {tale.number()}{if @is_won { ", won" } else { "" }}"
+    data-tip={tale.puzzle().title}
+    on.click={session.start(:tale(tale))}
+  >
+    {tale.number()}
+  </button>
+}
+
+pub view Nightfall(tale: Tale) {
+  if tale.is_won(session.game) {
+    <Banner title="Pon poko pon! You did it." detail={words.dance_told(session.land)}>
+      if tale.next() is some(next) {
+        <button class="primary" autofocus on.click={session.start(:tale(next))}>"Next tale"</button>
+      } else {
+        <button class="primary" autofocus on.click={session.switch_to(:festival)}>
+          "On to the festival"
+        </button>
+      }
+    </Banner>
+  } else {
+    <Banner title="Not quite." detail={words.shortfall(tale.puzzle().goal, session.game)}>
+      <button class="primary" autofocus on.click={session.start(:tale(tale))}>"Try again"</button>
+    </Banner>
+  }
+}

@@ -1,0 +1,36 @@
+import test_tabs { css, open_tab, wait }
+import ./helpers { act_out, piece_at, plot }
+import ./rules/tales { winning_moves }
+
+with test_tabs
+
+test "a lost tale says how far short it fell, and can be tried again" {
+  tab = open_tab("/")
+  expect tab.texts(css(".goal > *")) == ["Bring the village 12 joy.", "Now 3"]
+  tab.click(plot("C3"))
+  wait(2s)
+  expect tab.is_visible("The village has 9 joy, and was hoping for 12.")
+  tab.click("Try again")
+  expect piece_at(tab, "C3") == "Meadow" and tab.count(css(".chapters .won")) == 0
+}
+
+test "the tales can be played through in order, and lead to the festival" {
+  tab = open_tab("/")
+  for tale in Tale.all {
+    expect tab.is_visible("Tale {tale.number()} of 8")
+    act_out(tab, winning_moves(tale))
+    expect tab.count(css(".chapters .won")) == tale.number()
+    tab.click(if tale == :feast { "On to the festival" } else { "Next tale" })
+  }
+
+  expect tab.is_visible("Day 1 of 5")
+}
+
+test "opening another tale in the middle of a ripple shows it untouched" {
+  tab = open_tab("/")
+  tab.click("Tale 5")
+  tab.click(plot("B4"))
+  tab.click("Tale 3")
+  expect piece_at(tab, "D4") == "Tanuki as half kettle and half footbridge"
+  expect tab.count(css(".order, .ring")) == 0
+}
