@@ -3,6 +3,15 @@ import ./helpers { open_festival, piece_at, place, plot }
 
 with test_tabs
 
+test "every way to play fits a phone" {
+  tab = open_festival()
+  tab.resize(360, 740)
+  for mode in ["Tales", "Festival", "Free build"] {
+    tab.click(mode)
+    for part in ["html", ".page", ".tray"] { expect not tab.overflows_horizontally(css(part)) }
+  }
+}
+
 test "a tile goes from the hand to the map, and Undo brings it back" {
   tab = open_festival()
   expect tab.texts(css(".tile")) == ["Tanuki ×3", "Kettle", "House"] and tab.is_disabled("Undo")

@@ -30,7 +30,7 @@ view Account(turn: Turn, changes: [Change], tense: Tense) {
     if tense == :would { "?" }
     <small>
       "{words.signed(turn.joy_gained)} joy"
-      if applause > 0 { ", +{applause} applause" }
+      if applause > 0 and session.mode == :festival { ", +{applause} applause" }
     </small>
   </h3>
   if turn.changes.is_empty() { <p>{tense.no_change}</p> }

@@ -11,6 +11,12 @@ pub view Hand() {
   <div class="hand" role="group" aria-label="Your tiles">
     for tile in @kinds key words.tile_name(tile) { <Card tile={tile}/> }
   </div>
+  if session.game.turns.is_empty() {
+    <p class="prompt">
+      <span class="for-mouse">"Point at a plot to see what would happen, and click to place."</span>
+      <span class="for-touch">"Tap a plot to see what would happen, and again to place."</span>
+    </p>
+  }
 }
 
 view Card(tile: Tile) {

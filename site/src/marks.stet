@@ -30,7 +30,7 @@ pub view Ripple(turn: Turn) {
 }
 
 pub view Number(number: Int) {
-  <g class="order" transform="translate(-30 -34)">
+  <g class="order" transform="translate(-35 -6)">
     <circle r="11"/>
     <text y="5">{number}</text>
   </g>

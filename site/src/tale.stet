@@ -8,7 +8,7 @@ import ./words
 pub view Story(tale: Tale) {
   live puzzle = tale.puzzle()
 
-  <section class="note story">
+  <section class="note story tale">
     <p class="eyebrow">"Tale {tale.number()} of {Tale.all.size}"</p>
     <h2>{@puzzle.title}</h2>
     <p>{@puzzle.story}</p>

@@ -61,3 +61,4 @@
 .chapters [aria-current="true"] { box-shadow: 0 0 0 2px var(--washi), 0 0 0 4px var(--primary); }
 
 .restart { display: flex; justify-content: center; gap: .5rem; margin-bottom: -.3rem; }
+.chronicle li { font-size: .85rem; line-height: 1.25; }

@@ -1,7 +1,7 @@
 .page {
   isolation: isolate;
   display: grid;
-  grid-template-rows: auto minmax(0, 1fr);
+  grid-template: auto minmax(0, 1fr) / minmax(0, 1fr);
   height: 100dvh;
   min-height: 36rem;
   overflow: clip;
@@ -34,3 +34,26 @@
 .masthead [role="tab"][aria-selected="true"] { background: var(--sumi); color: var(--washi); }
 
 .round { flex: none; border: 0; border-radius: 2rem; background: var(--washi); box-shadow: var(--lift); color: var(--sumi); }
+
+/* On a narrow screen the notes go around the map, and the page scrolls. */
+@media (max-width: 860px) {
+  .page { height: auto; min-height: 100dvh; }
+  .masthead { justify-content: space-between; gap: .4rem; padding: .6rem .75rem; }
+  .masthead h1 { font-size: 1.25rem; }
+  .masthead [role="tablist"] { order: 1; flex: 1 0 100%; }
+  .masthead [role="tab"] { flex: 1; justify-content: center; }
+
+  .game { display: flex; flex-direction: column; gap: .6rem; padding: 0 .75rem 1rem; }
+  .page .journal { display: contents; }
+  .journal > * { z-index: 1; order: 2; }
+  .journal > .tale { order: 0; }
+  .stage { order: 1; margin-inline: -.6rem; }
+  .page .board { max-height: 62dvh; }
+  .page .tray { order: 1; flex-wrap: wrap; gap: .5rem; min-height: 6rem; }
+  .page .bubble { scale: 1.2; }
+  .page .hand { gap: .3rem; }
+  .page .hand:has(> :nth-child(5)) { flex-wrap: wrap; row-gap: .7rem; }
+  .page .tile { width: 4.6rem; flex-basis: 4.6rem; padding: .3rem 0; font-size: .68rem; }
+  .page .tile .portrait { width: min(3rem, 100%); }
+  .page .prompt { position: static; order: 1; font-size: .78rem; }
+}

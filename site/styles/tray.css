@@ -44,3 +44,18 @@
 .note.banner { display: flex; flex-wrap: wrap; align-items: center; justify-content: center; gap: .6rem 1rem; }
 .banner > div { flex: 1 1 auto; }
 .banner p { max-width: 26rem; }
+
+.prompt {
+  position: absolute;
+  bottom: calc(100% + .1rem);
+  margin: 0;
+  padding: .25rem .9rem;
+  border-radius: 1rem;
+  background: var(--sumi);
+  color: var(--washi);
+  font-size: .85rem;
+  pointer-events: none;
+}
+
+@media (pointer: coarse) { .for-mouse { display: none; } }
+@media not (pointer: coarse) { .for-touch { display: none; } }

@@ -61,7 +61,6 @@ view Hybrid(shape: Shape) {
   width = hybrid_width / F64(shape.size)
 
   <g class="hybrid">
-    <g transform="translate(20 -2) rotate(12)"><Tail/></g>
     for i, form in shape key form.name {
       left = F64(i) * width - hybrid_width / 2.0
       <svg x={left} y="-70" width={width} height="80" viewBox="{left} -70 {width} 80">
@@ -69,6 +68,7 @@ view Hybrid(shape: Shape) {
       </svg>
     }
     <path class="fur" d="M-3-56l-3 9 3 6-3 8 3 7-3 9 3 7-3 10H6L3-10l3-7-3-9 3-7-3-8 3-6-3-9Z"/>
+    <g transform="translate(16 2) rotate(38) scale(.95)"><Tail/></g>
     <path class="dark-fur" d="M-13 5q-1-9 6-8t5 8ZM13 5q1-9-6-8t-5 8Z"/>
     <g transform="translate(0 -58) rotate(-8) scale(.72)">
       <Head/>

@@ -47,7 +47,7 @@ pub fn Tale.puzzle(self) -> Puzzle {
         -
         -   ^ . . . ~
         -  ^ . . . ~ T
-        - . H . H ^ B
+        - . H . H ^ B .
         -  . . . . ~ ^
         -   . . ^ ~
         """,
@@ -62,7 +62,7 @@ pub fn Tale.puzzle(self) -> Puzzle {
         -
         -   ^ H . ~ ^
         -  . . . ~ . .
-        - H . H ~ . H
+        - H . H ~ . H .
         -  . . . ~ . ^
         -   ^ . . ~
         """,
@@ -77,7 +77,7 @@ pub fn Tale.puzzle(self) -> Puzzle {
         -
         -   ^ . ~ . ^
         -  . . . ~ . .
-        - ^ H T H ~ .
+        - ^ H T H ~ . .
         -  W . . ~ . ^
         -   . ^ . ~
         """,
@@ -92,7 +92,7 @@ pub fn Tale.puzzle(self) -> Puzzle {
         -
         -   . . ^ ~
         -  ^ . . . ~ ^
-        - . T H . . ~
+        - . T H . . ~ .
         -  . H . . ~ .
         -   . . ^ ~
         """,
@@ -107,7 +107,7 @@ pub fn Tale.puzzle(self) -> Puzzle {
         -
         -   ^ . . ~ ^
         -  . . . T ~ .
-        - . T T T . ~
+        - . T T T . ~ .
         -  . . . . ~ ^
         -   ^ . . ~
         """,
@@ -122,7 +122,7 @@ pub fn Tale.puzzle(self) -> Puzzle {
         -
         -   ^ . . ~ ^
         -  . . . ~ . .
-        - ^ . . ~ . .
+        - ^ . . ~ . . .
         -  . K . ~ . ^
         -   ^ . . ~
         """,
@@ -137,7 +137,7 @@ pub fn Tale.puzzle(self) -> Puzzle {
         -
         -   ^ T . ~ .
         -  T . T ~ T ^
-        - . T . T ~ .
+        - . T . T ~ . ^
         -  ^ . T ~ T .
         -   . T . ~ ^
         """,
@@ -152,7 +152,7 @@ pub fn Tale.puzzle(self) -> Puzzle {
         -
         -   ^ H . ~ ^
         -  H . . ~ H ^
-        - ^ . S . ~ .
+        - ^ . S . ~ . ^
         -  H . H ~ . ^
         -   ^ ^ ^ ~
         """,
