@@ -5,6 +5,7 @@
 @import "./styles/board.css";
 @import "./styles/tray.css";
 @import "./styles/journal.css";
+@import "./styles/scroll.css";
 @import "./styles/night.css";
 @import "./styles/motion.css";
 

@@ -3,32 +3,27 @@ import widgets/dialog
 import widgets/tabs
 import widgets/toasts
 import widgets/tooltips
+import ./album { Album }
 import ./art/backdrop { Backdrop }
 import ./board { Board }
 import ./chronicle { Chronicle }
 import ./festival
 import ./hand { Hand }
 import ./inspector { Inspector }
+import ./rules/hybrids { Hybrid }
 import ./rules/progress { Mode }
 import ./sandbox
 import ./session
 import ./tale
 
+type Reading = nothing | album
+
+var reading = Reading.nothing
+
 view Page() {
   <div class="page light" class.night={session.is_night}>
     <Backdrop/>
-    <header class="masthead">
-      <h1>"The Teakettle Village"</h1>
-      <tabs.Tabs
-        id="modes"
-        aria-label="Ways to play"
-        items={Mode.all}
-        selected={session.mode}
-        on.select={session.switch_to(value)}
-      >
-        view label(mode) { {mode.label} }
-      </tabs.Tabs>
-    </header>
+    <Masthead/>
     <main>
       <tabs.Panel id="modes" class="game">
         <div class="journal"><Story/><Inspector/><Chronicle/></div>
@@ -36,10 +31,32 @@ view Page() {
         <Tray/>
       </tabs.Panel>
     </main>
+    if @reading == :album { <Album on.close={@reading = :nothing}/> }
     <dialog.ConfirmDialog/>
     <toasts.ToastList/>
     <tooltips.Tooltips/>
   </div>
+}
+
+view Masthead() {
+  <header class="masthead">
+    <h1>"The Teakettle Village"</h1>
+    <tabs.Tabs
+      id="modes"
+      aria-label="Ways to play"
+      items={Mode.all}
+      selected={session.mode}
+      on.select={session.switch_to(value)}
+    >
+      view label(mode) { {mode.label} }
+    </tabs.Tabs>
+    <div class="tools">
+      <button class="round" aria-label="Album" on.click={@reading = :album}>
+        <Icon name={icons.book_open}/>
+        <span>"Album {session.progress.album.size}/{Hybrid.all.size}"</span>
+      </button>
+    </div>
+  </header>
 }
 
 view Story() {

@@ -65,10 +65,19 @@ pub fn place_at(spot: Spot) {
   held = @tile else return
   plot = @game.village.land[spot]
   if plot.piece is not none or @game.is_night { return }
+  known = @progress.album.size
   if make(:place(held, spot)) {
+    announce_finds(known)
     show_ripple(@game.turns.last()?.changes.size else 0)
   } else {
     toasts.show(words.refusal(held, plot.ground), duration: 3s)
+  }
+}
+
+fn announce_finds(known: Size) {
+  found = @progress.album[min(known, @progress.album.size)..].map(hybrid => "the {hybrid.title}")
+  if not found.is_empty() {
+    toasts.show("New in your album: {words.listed(found)}!", kind: :success)
   }
 }
 

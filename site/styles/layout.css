@@ -33,6 +33,7 @@
 .masthead [role="tab"] { margin: 0; padding: .3rem 1rem; border: 0; border-radius: 2rem; box-shadow: none; color: var(--sumi); font-weight: 600; }
 .masthead [role="tab"][aria-selected="true"] { background: var(--sumi); color: var(--washi); }
 
+.tools { display: flex; gap: .4rem; margin-left: auto; }
 .round { flex: none; border: 0; border-radius: 2rem; background: var(--washi); box-shadow: var(--lift); color: var(--sumi); }
 
 /* On a narrow screen the notes go around the map, and the page scrolls. */
@@ -42,6 +43,11 @@
   .masthead h1 { font-size: 1.25rem; }
   .masthead [role="tablist"] { order: 1; flex: 1 0 100%; }
   .masthead [role="tab"] { flex: 1; justify-content: center; }
+
+  .tools { gap: .25rem; }
+  .tools .round { width: 2.2rem; min-height: 2.2rem; padding: 0; }
+  .tools span { display: none; }
+  .toasts { --toasts-inset: .5rem .5rem auto auto; }
 
   .game { display: flex; flex-direction: column; gap: .6rem; padding: 0 .75rem 1rem; }
   .page .journal { display: contents; }

@@ -1,6 +1,7 @@
 // Everything that's kept from one visit to the next.
 import json { Json }
 import ./game { Game, Move }
+import ./hybrids { Hybrid, hybrid_of }
 import ./play { Play, Setup }
 import ./tales { Tale }
 
@@ -29,6 +30,7 @@ pub data Progress {
   tales_won: List<Tale> = [],
   // These are keyed by the valley's number.
   best_scores: Map<Int, Int> = Map(),
+  album: List<Hybrid> = [],
 }
 
 pub Progress is Json
@@ -61,6 +63,10 @@ pub fn Progress.make(edit self, move: Move) -> Bool {
 
 // What has been earned stays earned, even after an Undo.
 fn Progress.honor(edit self, game: Game) {
+  for change in game.turns.flat_map(turn => turn.changes) {
+    if hybrid_of(change.to) is some(hybrid) and not @album.has(hybrid) { @album.push(hybrid) }
+  }
+
   match @current.setup {
     :tale(tale) => if tale.is_won(game) and not @tales_won.has(tale) { @tales_won.push(tale) }
     :festival(number) => if game.is_over() {

@@ -1,0 +1,30 @@
+// The hybrids that the player has made, and silhouettes of the rest.
+import ./art/portrait { Portrait }
+import ./rules/hybrids { Hybrid }
+import ./scroll { Scroll }
+import ./session
+import ./words
+
+pub view Album(on.close) {
+  <Scroll title="Album of muddles" on.close={on.close()}>
+    <p>
+      "You've made {session.progress.album.size} of the {Hybrid.all.size} ways to be stuck halfway."
+    </p>
+    <ul class="album">
+      for hybrid in Hybrid.all { <Entry hybrid={hybrid}/> }
+    </ul>
+  </Scroll>
+}
+
+view Entry(hybrid: Hybrid) {
+  live is_found = session.progress.album.has(hybrid)
+
+  <li class.found={@is_found}>
+    <Portrait piece={:tanuki(hybrid.shape())}/>
+    <b>
+      if @is_found { {hybrid.title} } else { "?" }
+    </b>
+    <small>"{words.capitalized(hybrid.first.noun)} and {hybrid.second.noun}"</small>
+    if @is_found { <i>{hybrid.remark}</i> }
+  </li>
+}

@@ -1,0 +1,23 @@
+import test_tabs { css, open_tab }
+import ./helpers { plot }
+
+with test_tabs
+
+test "a hybrid goes in the album the first time that it's made, and stays after Undo" {
+  tab = open_tab("/")
+  tab.click("Album")
+  expect tab.count(css(".album li")) == 15 and tab.count(css(".found")) == 0
+  tab.click("Close")
+
+  tab.click("Tale 2")
+  for _ in 0..2 {
+    tab.click(plot("C4"))
+    tab.click("Undo")
+  }
+
+  expect tab.count(css(".toast", showing: "New in your album: the Kettlebridge!")) == 1
+  expect tab.is_visible("Album 1/15")
+  tab.click("Album")
+  expect tab.texts(css(".found b")) == ["Kettlebridge"]
+  expect tab.is_visible("You've made 1 of the 15 ways to be stuck halfway.")
+}

@@ -1,0 +1,11 @@
+dialog.scroll { width: min(54rem, 100vw - 1.5rem); max-width: none; background: var(--washi); color: var(--sumi); }
+.scroll > header { display: flex; align-items: center; justify-content: space-between; }
+.scroll h2 { margin: 0; font-size: 1.6rem; }
+
+.album { display: grid; grid-template-columns: repeat(auto-fill, minmax(8.6rem, 1fr)); gap: .6rem; padding: 0; list-style: none; }
+.album li { display: grid; align-content: start; justify-items: center; margin: 0; padding: .7rem .5rem; border-radius: 12px; background: #f4ead6; line-height: 1.25; text-align: center; }
+.album li.found { background: #dfebc0; }
+.album .portrait { width: 5.4rem; margin-bottom: .3rem; }
+.album li:not(.found) .portrait { filter: brightness(0); opacity: .16; }
+.album small { color: var(--faded); font-size: .75rem; }
+.album i { margin-top: .25rem; font-size: .8rem; }
