@@ -1,5 +1,6 @@
 import icons { Icon }
 import widgets/dialog
+import widgets/shortcuts
 import widgets/tabs
 import widgets/toasts
 import widgets/tooltips
@@ -9,19 +10,31 @@ import ./board { Board }
 import ./chronicle { Chronicle }
 import ./festival
 import ./hand { Hand }
+import ./help { Help }
 import ./inspector { Inspector }
+import ./keys
 import ./rules/hybrids { Hybrid }
 import ./rules/progress { Mode }
 import ./sandbox
 import ./session
 import ./tale
 
-type Reading = nothing | album
+type Reading = nothing | album | help
 
 var reading = Reading.nothing
+var listener = shortcuts.Listener()
+
+fn press(event: KeyEvent) {
+  shortcut = @listener.press(event, keys.commands) else return
+  match shortcut {
+    :next_tile => hand.pick_next()
+    :undo => session.undo()
+    :help => @reading = :help
+  }
+}
 
 view Page() {
-  <div class="page light" class.night={session.is_night}>
+  <div class="page light" class.night={session.is_night} on.keydown={press(event)}>
     <Backdrop/>
     <Masthead/>
     <main>
@@ -32,6 +45,7 @@ view Page() {
       </tabs.Panel>
     </main>
     if @reading == :album { <Album on.close={@reading = :nothing}/> }
+    if @reading == :help { <Help on.close={@reading = :nothing}/> }
     <dialog.ConfirmDialog/>
     <toasts.ToastList/>
     <tooltips.Tooltips/>
@@ -54,6 +68,10 @@ view Masthead() {
       <button class="round" aria-label="Album" on.click={@reading = :album}>
         <Icon name={icons.book_open}/>
         <span>"Album {session.progress.album.size}/{Hybrid.all.size}"</span>
+      </button>
+      <button class="round" aria-label="How to play" on.click={@reading = :help}>
+        <Icon name={icons.circle_question_mark}/>
+        <span>"How to play"</span>
       </button>
     </div>
   </header>

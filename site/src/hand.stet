@@ -7,6 +7,11 @@ import ./words
 // Tiles of one kind share a card.
 live kinds = Set.of(session.game.hand).keys()
 
+pub fn pick_next() {
+  at = @kinds.find(session.tile else return) else return
+  session.choose(@kinds[(at + 1) % @kinds.size])
+}
+
 pub view Hand() {
   <div class="hand" role="group" aria-label="Your tiles">
     for tile in @kinds key words.tile_name(tile) { <Card tile={tile}/> }

@@ -9,3 +9,12 @@ dialog.scroll { width: min(54rem, 100vw - 1.5rem); max-width: none; background: 
 .album li:not(.found) .portrait { filter: brightness(0); opacity: .16; }
 .album small { color: var(--faded); font-size: .75rem; }
 .album i { margin-top: .25rem; font-size: .8rem; }
+
+.rules, .wants { display: grid; grid-template-columns: repeat(auto-fit, minmax(min(var(--least), 100%), 1fr)); gap: .9rem 1.4rem; padding: 0; list-style: none; }
+.rules { --least: 20rem; --picture: 4.4rem; }
+.wants { --least: 14rem; --picture: 2.8rem; font-size: .85rem; }
+:is(.rules, .wants) li { display: flex; align-items: start; gap: .8rem; margin: 0; }
+:is(.rules, .wants) .portrait { width: var(--picture); }
+:is(.rules, .wants) p { margin: 0; line-height: 1.35; }
+:is(.rules, .wants) b { display: block; }
+.scroll h3 { padding-top: .7rem; border-top: 1px solid var(--rule); }

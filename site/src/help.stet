@@ -1,0 +1,50 @@
+// The rules, as a player reads them.
+import widgets/shortcuts
+import ./art/portrait { Portrait }
+import ./keys
+import ./rules/forms { Form }
+import ./rules/game { applause_per_change }
+import ./rules/land { Piece }
+import ./rules/needs { Service }
+import ./scroll { Scroll }
+import ./words
+
+pub view Help(on.close) {
+  <Scroll title="How to play" on.close={on.close()}>
+    <ul class="rules">
+      <Rule piece={:building(:house)} title="Everyone wants something.">
+        "A bubble shows the first thing that a building lacks. Each need that a neighbor meets brings {Service.well.joy} joy. Ordinary buildings never transform."
+      </Rule>
+      <Rule piece={:tanuki([:kettle])} title="A tanuki becomes what most neighbors ask for.">
+        "Each neighbor asks for the first thing that nobody else gives it. In disguise, a tanuki has wishes too. If nobody asks, it stays as it is."
+      </Rule>
+      <Rule piece={:tanuki([:kettle, :bridge])} title="An exact tie makes a hybrid.">
+        "It does each job badly, for {Service.badly.joy} joy, and is too muddled to wish for anything."
+      </Rule>
+      <Rule piece={:tanuki([])} title="Changes ripple outward.">
+        "After each tile, every tanuki may change once, nearest first. Those equally near go in reading order. At the festival, each change after the first earns {applause_per_change} applause."
+      </Rule>
+    </ul>
+    <h3>"Who wants what"</h3>
+    <ul class="wants">
+      for form in Form.all { <Wants form={form}/> }
+    </ul>
+    <h3>"Keys"</h3>
+    <p>"Tab to the map, move with the arrow keys, and place a tile with Enter."</p>
+    <shortcuts.Sheet commands={keys.commands}/>
+  </Scroll>
+}
+
+view Rule(piece: Piece, title: Str, children: view()) {
+  <li>
+    <Portrait piece={piece}/>
+    <p><b>{title}</b> children()</p>
+  </li>
+}
+
+view Wants(form: Form) {
+  <li>
+    <Portrait piece={:building(form)}/>
+    <p><b>{words.capitalized(form.noun)}</b> {words.tile_told(:building(form))}</p>
+  </li>
+}
