@@ -13,6 +13,7 @@ import ./hand { Hand }
 import ./help { Help }
 import ./inspector { Inspector }
 import ./keys
+import ./music
 import ./rules/hybrids { Hybrid }
 import ./rules/progress { Mode }
 import ./sandbox
@@ -72,6 +73,15 @@ view Masthead() {
       <button class="round" aria-label="How to play" on.click={@reading = :help}>
         <Icon name={icons.circle_question_mark}/>
         <span>"How to play"</span>
+      </button>
+      <button
+        class="round icon"
+        aria-label="Sound"
+        aria-pressed={not music.is_muted}
+        data-tip="Sound"
+        on.click={music.toggle()}
+      >
+        <Icon name={if music.is_muted { icons.volume_x } else { icons.volume_2 }}/>
       </button>
     </div>
   </header>

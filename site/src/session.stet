@@ -1,11 +1,13 @@
 // The game that's being played, and what the player can do to it.
 import storage
 import widgets/toasts
+import ./music
 import ./rules/game { Move }
 import ./rules/grid { Spot }
 import ./rules/land { Tile }
 import ./rules/play { Setup }
 import ./rules/progress { Mode, Progress, mode_of }
+import ./rules/ripple { Change }
 import ./words
 
 live saved = storage.slot("teakettle-village", Progress {}, on.outside_change: end_ripple())
@@ -33,16 +35,24 @@ pub live is_night = @game.is_night and not @is_rippling
 pub live nights =
   @game.nights[..@game.nights.size - if @game.is_night and not @is_night { 1 } else { 0 }]
 
-action show_ripple(count: Size) {
+action show_ripple(coming: List<Change>) {
   restart if running
 
-  @changes_to_come = count
-  while @changes_to_come > 0 {
+  music.knock()
+  @changes_to_come = coming.size
+  for i, change in coming {
     await sleep(450ms)
     @changes_to_come -= 1
+    music.pluck(i, change.to.size > 1)
   }
 
   await sleep(1s)
+}
+
+task dance {
+  run while @is_night
+
+  await music.play_dance()
 }
 
 fn end_ripple() {
@@ -68,7 +78,7 @@ pub fn place_at(spot: Spot) {
   known = @progress.album.size
   if make(:place(held, spot)) {
     announce_finds(known)
-    show_ripple(@game.turns.last()?.changes.size else 0)
+    show_ripple(@game.turns.last()?.changes else [])
   } else {
     toasts.show(words.refusal(held, plot.ground), duration: 3s)
   }
