@@ -1,10 +1,10 @@
-import test_tabs { css, open_tab }
-import ./helpers { plot }
+import test_tabs { css }
+import ./helpers { open_quietly, plot }
 
 with test_tabs
 
 test "a hybrid goes in the album the first time that it's made, and stays after Undo" {
-  tab = open_tab("/")
+  tab = open_quietly()
   tab.click("Album")
   expect tab.count(css(".album li")) == 15 and tab.count(css(".found")) == 0
   tab.click("Close")

@@ -3,10 +3,17 @@ import ./rules/game { Move }
 import ./rules/grid
 import ./words
 
+// Sound needs a real browser, which is much slower than the simulated one.
+pub fn open_quietly() -> BrowserTab {
+  tab = open_tab("/")
+  tab.click("Sound")
+  tab
+}
+
 // The first valley has a shrine at C5 and houses at B7 and G6. Its stream runs down columns E and
 // F.
 pub fn open_festival() -> BrowserTab {
-  tab = open_tab("/")
+  tab = open_quietly()
   tab.click("Festival")
   tab
 }

@@ -5,9 +5,12 @@ import storage
 live muted = storage.slot("teakettle-muted", false)
 pub live is_muted = @muted.value
 
-pub fn toggle() { @muted.set(not @is_muted) }
+pub fn toggle() {
+  @muted.set(not @is_muted)
+  knock()
+}
 
-// A browser allows sound only after a click or a key press, so the first tile makes this.
+// A browser allows sound only after a click or a key press, so the first knock makes this.
 var audio: AudioContext? = none
 
 // The yo scale of Japanese folk songs, in hertz. Each later octave doubles it.
@@ -35,6 +38,7 @@ fn strike(from: F64, to: F64, loudness: F64, seconds: F64) {
 }
 
 pub fn knock() {
+  if @is_muted { return }
   if @audio is none and window.supports("AudioContext") { @audio = AudioContext() }
   strike(260.0, 120.0, 0.25, 0.12)
 }

@@ -1,5 +1,5 @@
 import test_tabs { css, open_tab, wait }
-import ./helpers { open_festival, piece_at, place }
+import ./helpers { open_quietly, open_festival, piece_at, place }
 
 with test_tabs
 
@@ -53,7 +53,7 @@ test "leaving a half-built village asks first" {
 }
 
 test "free building has every tile, and a night whenever it's called" {
-  tab = open_tab("/")
+  tab = open_quietly()
   tab.click("Free build")
   place(tab, "Tanuki", "B3")
   place(tab, "Tanuki", "C3")

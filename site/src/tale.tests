@@ -1,11 +1,11 @@
-import test_tabs { css, open_tab, wait }
-import ./helpers { act_out, piece_at, plot }
+import test_tabs { css, wait }
+import ./helpers { open_quietly, act_out, piece_at, plot }
 import ./rules/tales { winning_moves }
 
 with test_tabs
 
 test "a lost tale says how far short it fell, and can be tried again" {
-  tab = open_tab("/")
+  tab = open_quietly()
   expect tab.texts(css(".goal > *")) == ["Bring the village 12 joy.", "Now 3"]
   tab.click(plot("C3"))
   wait(2s)
@@ -15,7 +15,7 @@ test "a lost tale says how far short it fell, and can be tried again" {
 }
 
 test "the tales can be played through in order, and lead to the festival" {
-  tab = open_tab("/")
+  tab = open_quietly()
   for tale in Tale.all {
     expect tab.is_visible("Tale {tale.number()} of 8")
     act_out(tab, winning_moves(tale))
@@ -27,7 +27,7 @@ test "the tales can be played through in order, and lead to the festival" {
 }
 
 test "opening another tale in the middle of a ripple shows it untouched" {
-  tab = open_tab("/")
+  tab = open_quietly()
   tab.click("Tale 5")
   tab.click(plot("B4"))
   tab.click("Tale 3")
