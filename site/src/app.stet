@@ -88,7 +88,7 @@ view Masthead() {
 }
 
 view Story() {
-  match session.play.setup {
+  match session.setup {
     :tale(which) => <tale.Story tale={which}/>
     :festival(_) => <festival.Story/>
     :sandbox(number) => <sandbox.Story number={number}/>
@@ -106,7 +106,7 @@ view Tray() {
 }
 
 view Nightfall() {
-  match session.play.setup {
+  match session.setup {
     :tale(which) => <tale.Nightfall tale={which}/>
     :festival(_) => <festival.Nightfall/>
     :sandbox(_) => <sandbox.Nightfall/>

@@ -75,3 +75,9 @@ test "a tile that's placed in the middle of a ripple finishes it at once" {
   place(tab, "Kettle", "F1")
   expect (piece_at(tab, "B3"), piece_at(tab, "C3")) == ("Tanuki as a kettle", "Tanuki as a well")
 }
+
+test "random clicks and reloads never break the page" {
+  set_time_limit(120s)
+  tab = open_festival()
+  tab.run_random_steps(150)
+}

@@ -11,7 +11,7 @@ live score = session.nights.sum() + session.game.applause()
 
 // She plays the whole festival to find this out, so it's only worked out when the valley changes.
 live fox_score = fox.play_out(valley.festival(@valley_number)).score()
-live valley_number = if session.play.setup is :festival(number) { number } else { 1 }
+live valley_number = if session.setup is :festival(number) { number } else { 1 }
 
 pub view Story() {
   <section class="note story">

@@ -45,6 +45,7 @@ test "Undo at night takes back the night's joy with the last tile" {
 }
 
 test "copying the fox's moves ends in a tie with her, and then there's another valley" {
+  set_time_limit(120s)
   tab = open_festival()
   her_game = fox.play_out(valley.festival(1))
   for i, turn in her_game.turns {

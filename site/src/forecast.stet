@@ -13,6 +13,7 @@ import ./words
 pub live turn = foresee()
 
 fn foresee() -> Turn? {
+  if not session.is_settled { return none }
   next = try session.game.after(:place(try session.tile, try pointer.spot))
   next.turns.last()
 }

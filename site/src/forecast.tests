@@ -31,3 +31,12 @@ test "a tile that would start a quarrel shows the joy that it costs" {
   tab.hover(plot("B3"))
   expect tab.texts(css(".promise")) == ["−4 joy"] and tab.count(css(".ghost-piece .hybrid")) == 1
 }
+
+test "nothing is foretold until the last ripple has been shown" {
+  tab = open_festival()
+  place(tab, "Tanuki", "C4")
+  tab.hover(plot("B3"))
+  expect tab.count(css(".promise")) == 0
+  wait(500ms)
+  expect tab.count(css(".promise")) == 1
+}

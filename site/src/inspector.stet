@@ -3,6 +3,7 @@ import ./art/portrait { Portrait }
 import ./pointer
 import ./rules/forms { Form, Shape }
 import ./rules/grid { Spot }
+import ./rules/hybrids { hybrid_of }
 import ./rules/land { Tile }
 import ./rules/needs { Service }
 import ./rules/ripple
@@ -48,6 +49,7 @@ view AboutPiece(spot: Spot) {
 view Requests(spot: Spot, shape: Shape) {
   wanted = ripple.wanted_shape(session.land, spot)
 
+  if hybrid_of(shape) is some(hybrid) { <p><b>"The {hybrid.title}. "</b>{hybrid.remark}</p> }
   <p>{words.votes_told(needs.votes(session.land, spot))}</p>
   if wanted != shape and not session.is_rippling {
     <p class="restless">

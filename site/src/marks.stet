@@ -1,5 +1,6 @@
 // The marks that are drawn over the map, to show what's going on.
 import ./art/ground { move_to }
+import ./forecast
 import ./rules/game { Turn }
 import ./session
 import ./words
@@ -22,7 +23,7 @@ pub view Ripple(turn: Turn) {
       <text class="gain" y="-52">"{words.signed(turn.joy_gained)} joy"</text>
     }
   </g>
-  if turn.changes.size > 1 {
+  if turn.changes.size > 1 and forecast.turn is none {
     for i, change in session.changes key i {
       <g transform={move_to(change.spot)}><Number number={i + 1}/></g>
     }

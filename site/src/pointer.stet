@@ -10,6 +10,13 @@ pub live tab_stop = if session.land[@last_focused].ground == :sky { middle } els
 
 var is_touching = false
 
+// A finger never leaves a plot, so without this its first tap on another map could place a tile.
+task forget_spot {
+  restart on session.setup
+
+  @spot = none
+}
+
 pub fn hover(event: PointerEvent, at: Spot) {
   if not event.touch { @spot = at }
 }

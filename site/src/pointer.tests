@@ -30,3 +30,15 @@ test "a finger's first tap points, and a second on the same plot places" {
   tab.tap(plot("C3"))
   expect (piece_at(tab, "B3"), piece_at(tab, "C3")) == ("Meadow", "Tanuki")
 }
+
+test "a plot that a finger pointed at is forgotten when the map changes" {
+  tab = open_blank_tab()
+  tab.add_touch_screen()
+  tab.visit("/")
+  tab.tap(plot("D4"))
+  expect tab.count(css(".cursor")) == 1
+
+  // Not every phone moves the focus to a button that's tapped.
+  tab.fire_event("Tale 2", "click")
+  expect tab.is_visible("Half and Half") and tab.count(css(".cursor")) == 0
+}

@@ -13,13 +13,15 @@ import ./words
 live saved = storage.slot("teakettle-village", Progress {}, on.outside_change: end_ripple())
 pub live progress = @saved.value
 pub live play = @progress.current
-pub live mode = mode_of(@play.setup)
+pub live setup = @play.setup
+pub live mode = mode_of(@setup)
 pub live game = @play.game()
 
 // A turn is worked out all at once, and then shown a change at a time.
 var changes_to_come: Size = 0
 pub live land = @game.land_before_last(@changes_to_come)
 pub live spots = grid.all_spots.filter(spot => @game.village.land[spot].ground != :sky)
+pub live is_settled = @changes_to_come == 0
 pub live is_rippling = show_ripple.running
 
 // The changes of the latest turn that have been shown so far.
@@ -108,8 +110,8 @@ pub fn switch_to(next: Mode) {
   @saved.change(it => it.switch_to(next))
 }
 
-pub fn start(setup: Setup) {
+pub fn start(next: Setup) {
   end_ripple()
   @chosen = none
-  @saved.change(it => it.start(setup))
+  @saved.change(it => it.start(next))
 }

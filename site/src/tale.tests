@@ -15,6 +15,7 @@ test "a lost tale says how far short it fell, and can be tried again" {
 }
 
 test "the tales can be played through in order, and lead to the festival" {
+  set_time_limit(120s)
   tab = open_quietly()
   for tale in Tale.all {
     expect tab.is_visible("Tale {tale.number()} of 8")

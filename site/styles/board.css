@@ -37,3 +37,4 @@
 .promise rect { fill: #2f6b45; stroke: var(--washi); }
 .promise.loss rect { fill: #a32f2f; }
 .promise text { fill: #fff; font-size: 13px; }
+.plot:focus-visible { stroke: var(--primary); stroke-width: 8; }
