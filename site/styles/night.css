@@ -1,7 +1,9 @@
 .night .board { --dusk: 60%; }
 .night :is(.lit, .window, .paper) { --dusk: 0%; }
 .night .masthead h1 { color: #fff3c9; }
-.board :is(path, rect, circle, ellipse, stop) { transition: fill 1.2s, stroke 1.2s, stop-color 1.2s; }
+
+/* Only the ground fades, since fading every shape on a full map costs too many frames. */
+.grass, .water { transition: fill .8s; }
 
 .night .backdrop { --mist: #2c3570; background-color: #10153d; }
 .night .sun { opacity: 0; translate: 0 160px; }
