@@ -57,4 +57,6 @@ test "copying the fox's moves ends in a tie with her, and then there's another v
   expect tab.is_visible("You scored {total}, and the fox scored {total}.")
   tab.click("Next valley")
   expect tab.is_visible("Valley 2") and figures(tab)[2] == "0" and tab.is_disabled("Undo")
+  next_total = fox.play_out(valley.festival(2)).score()
+  expect next_total != total and tab.texts(css(".fox-score")) == ["{next_total}"]
 }

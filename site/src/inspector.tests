@@ -41,3 +41,12 @@ test "a tanuki that heard a request too late says what it's waiting to become" {
   tab.hover(plot("C3"))
   expect tab.count(css(".restless")) == 0
 }
+
+test "a neighbor's bubble shows its vote while its tanuki is pointed at" {
+  tab = open_festival()
+  place(tab, "Tanuki", "C4")
+  wait(2s)
+  expect shows_wish(tab, "C5 house")
+  tab.hover(plot("F1"))
+  expect shows_wish(tab, "C5 lantern")
+}

@@ -64,4 +64,9 @@ test "free building has every tile, and a night whenever it's called" {
   expect tab.count(css(".dancer")) == 2
   tab.click("Greet the morning")
   expect piece_at(tab, "C3") == "Tanuki as a kettle"
+
+  // A shorter ripple leaves the record standing.
+  place(tab, "Lantern", "B6")
+  wait(3s)
+  expect tab.texts(css(".figures dd"))[1] == "2"
 }

@@ -10,3 +10,8 @@ test "the verdict depends on how near the fox's score you came" {
   expect verdict(360, 400) == "The fox wins by a whisker."
   expect verdict(359, 400) == "The fox wins this valley."
 }
+
+test "votes are told with the leader first" {
+  expect votes_told([:house, :well, :well]) == "Votes: 2 for a well, 1 for a house."
+  expect votes_told([]) == "Nobody next door is asking for anything."
+}
