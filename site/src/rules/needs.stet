@@ -75,6 +75,11 @@ pub fn request(land: Land, from: Spot, tanuki: Spot) -> Form? {
 
 // Each neighbor has one vote at most.
 pub fn votes(land: Land, tanuki: Spot) -> List<Form> {
+  claim every form: Form {
+    result.count(vote => vote == form)
+      == grid.neighbors(tanuki).count(from => request(land, from, tanuki) == form)
+  }
+
   grid.neighbors(tanuki).filter_map(from => request(land, from, tanuki))
 }
 

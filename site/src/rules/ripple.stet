@@ -1,5 +1,5 @@
 // The ripple that follows a new tile: each tanuki listens to its neighbors once, nearest first.
-import ./forms { Shape, most_requested }
+import ./forms { Form, Shape, is_most_requested, most_requested }
 import ./grid { Spot, distance }
 import ./land { Land, Piece, Plot }
 import ./needs { votes }
@@ -27,6 +27,14 @@ fn nearest_first(origin: Spot) -> List<Spot> {
 // The shape that the tanuki here would take, if it listened now. If nobody asks for anything, it
 // stays as it is. Dropping its disguise would make a pair of tanuki flicker on every turn.
 pub fn wanted_shape(land: Land, spot: Spot) -> Shape {
+  spec cast = votes(land, spot)
+  claim if not cast.is_empty() {
+    every form: Form { result.has(form) == is_most_requested(form, cast) }
+  }
+
+  // A tanuki never turns into a thing that nobody asked for.
+  claim land[spot].piece == Piece.tanuki(result) or every form in result { cast.has(form) }
+
   requests = votes(land, spot)
   if requests.is_empty() and land[spot].piece is some(:tanuki(shape)) { return shape }
   most_requested(requests)
