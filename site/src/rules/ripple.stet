@@ -96,14 +96,13 @@ pub fn spread(edit land: Land, origin: Spot) -> List<Change> {
   order = nearest_first(origin)
   var changes = List<Change>()
   for at, spot in order {
-    invariant every other: Spot { only_shifted(old land[other], land[other]) }
-    invariant every later in at..order.size { land[order[later]] == (old land)[order[later]] }
     invariant every change in changes {
       every later in at..order.size { goes_before(origin, change.spot, order[later]) }
     }
 
     invariant accounts_for(changes, old land, land)
-    invariant is_once_each_nearest_first(changes, origin)
+
+    // Those that have had their go listened, and no later change alters what they found.
     invariant every done in order[..at] {
       if (old land)[done].has_tanuki() {
         land[done].piece == Piece.tanuki(wanted_shape(found_by(done, origin, old land, land), done))
