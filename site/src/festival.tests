@@ -20,7 +20,7 @@ test "at night the disguises drop for a dance, and at dawn they're back" {
   tab = open_festival()
   build_first_day(tab)
   expect tab.count(css(".dancer")) == 0 and figures(tab)[2] == "5"
-  wait(2s)
+  wait(3s)
   expect tab.is_visible("Night 1 of 5") and tab.is_visible("Pon poko pon! +11")
   expect tab.is_visible("The disguises drop, and 3 tanuki drum on their bellies.")
   expect tab.count(css(".board .dancer")) == 3
@@ -39,7 +39,7 @@ test "at night the disguises drop for a dance, and at dawn they're back" {
 test "Undo at night takes back the night's joy with the last tile" {
   tab = open_festival()
   build_first_day(tab)
-  wait(2s)
+  wait(3s)
   tab.click("Undo")
   expect tab.is_visible("Day 1 of 5") and figures(tab) == ["9", "5", "5"]
 }

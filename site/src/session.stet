@@ -48,7 +48,8 @@ action show_ripple(coming: List<Change>) {
     music.pluck(i, change.to.size > 1)
   }
 
-  await sleep(1s)
+  // The dance hides the disguises, so the last ones of the day get a longer look.
+  await sleep(if @game.is_night { 2s } else { 1s })
 }
 
 task dance {

@@ -8,7 +8,7 @@ test "a lost tale says how far short it fell, and can be tried again" {
   tab = open_quietly()
   expect tab.texts(css(".goal > *")) == ["Bring the village 12 joy.", "Now 3"]
   tab.click(plot("C3"))
-  wait(2s)
+  wait(3s)
   expect tab.is_visible("The village has 9 joy, and was hoping for 12.")
   tab.click("Try again")
   expect piece_at(tab, "C3") == "Meadow" and tab.count(css(".chapters .won")) == 0

@@ -12,6 +12,7 @@
   position: relative;
   display: grid;
   flex: 0 1 6.2rem;
+  grid-template-columns: minmax(0, 1fr);
   justify-items: center;
   gap: .1rem;
   width: 6.2rem;
@@ -22,7 +23,7 @@
   background: var(--washi);
   box-shadow: var(--lift);
   color: var(--sumi);
-  font-size: .85rem;
+  font-size: clamp(.62rem, 1.05vw, .85rem);
   font-weight: 600;
   transition: translate .15s, border-color .15s;
 }
