@@ -1,5 +1,6 @@
 import test_tabs { css, open_tab, wait }
 import ./helpers { open_quietly, open_festival, piece_at, place }
+import ./rules/saves { three_games }
 
 with test_tabs
 
@@ -10,6 +11,21 @@ test "a village and its Undo outlast a reload, even one in the middle of a rippl
   expect piece_at(tab, "C4") == "Tanuki as a house"
   tab.click("Undo")
   expect piece_at(tab, "C4") == "Meadow"
+}
+
+test "an earlier visit's save opens with each of its games as it was left" {
+  tab = open_quietly()
+  tab.store(:local, "teakettle-village", three_games)
+  tab.reload()
+  expect tab.is_visible("Valley 5") and tab.texts(css(".figures dd")) == ["133", "14"]
+  expect piece_at(tab, "C2") == "Tanuki as part house, part well and part lantern"
+  expect tab.is_visible("Album 13/15")
+  tab.click("Festival")
+  expect tab.is_visible("Valley 12 · your best is 366")
+  expect tab.texts(css(".moons li")) == ["9", "23", "47", "71", "116"]
+  expect tab.texts(css(".figures dd")) == ["116", "100", "366"]
+  tab.click("Tales")
+  expect tab.is_visible("Uproar") and tab.texts(css(".chapters .won")) == ["1", "7"]
 }
 
 test "two tabs build the same village" {
