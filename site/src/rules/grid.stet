@@ -31,6 +31,33 @@ pub fn distance(from: Spot, to: Spot) -> Int {
   down + max(0, sideways - down) / 2
 }
 
+// Two hexagons share a side if they're next in a row, or half a step apart in adjoining rows.
+pub spec fn touch(a: Spot, b: Spot) -> Bool {
+  ((row_of(a) - row_of(b)).abs(), (across(a) - across(b)).abs()) is (0, 2) | (1, 1)
+}
+
+// No step gains more than one, and some step gains one, so a distance is the shortest walk.
+pub proof fn distance_is_fewest_steps(from: Spot, to: Spot) {
+  claim every step: Spot {
+    if touch(from, step) { distance(from, to) <= distance(step, to) + 1 }
+  }
+
+  claim from == to or any step: Spot {
+    touch(from, step) and distance(from, to) == distance(step, to) + 1
+  }
+
+  // Go along the row, or else to the next row, on the side that's nearer if the grid has it.
+  down = (row_of(to) - row_of(from)).clamp(-1, 1)
+  stride = if down == 0 { 2 } else { 1 }
+  goes_right = across(to) > across(from) or across(from) == 0
+  half_steps = across(from) + if goes_right { stride } else { -stride }
+  if from != to {
+    step = (row_of(from) + down) * columns + half_steps / 2
+    prove 0 <= step < spot_count
+    prove touch(from, step) and distance(from, to) == distance(step, to) + 1
+  }
+}
+
 pub const all_spots: List<Spot> = list_spots()
 
 fn list_spots() -> List<Spot> {
@@ -43,7 +70,16 @@ const neighbor_lists: List<List<Spot>> =
   all_spots.map(spot => all_spots.filter(other => distance(spot, other) == 1))
 
 // The spots that touch this one, in reading order.
-pub fn neighbors(spot: Spot) -> [Spot] { neighbor_lists[spot] }
+pub fn neighbors(spot: Spot) -> [Spot] {
+  claim every other: Spot { result.has(other) == touch(spot, other) }
+
+  // Nobody is listed twice, which would give them two votes.
+  claim every later in 0..result.size {
+    every earlier in 0..later { result[earlier] < result[later] }
+  }
+
+  neighbor_lists[spot]
+}
 
 // A name such as "C4", with a letter for the column and a number for the row.
 pub fn name_of(spot: Spot) -> Text { "{Char(u8(65 + spot % columns))}{row_of(spot) + 1}" }
