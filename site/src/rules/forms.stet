@@ -21,6 +21,13 @@ pub spec fn is_most_requested(form: Form, votes: [Form]) -> Bool {
     and every other: Form { votes.count(v => v == other) <= votes.count(v => v == form) }
 }
 
+// The forms come in the order of their table, so a hybrid can only be written in one way.
+pub spec fn is_in_order(shape: [Form]) -> Bool {
+  every later in 0..shape.size {
+    every earlier in 0..later { Int(shape[earlier]) < Int(shape[later]) }
+  }
+}
+
 // The shape that these votes lead to. It has every form that ties for first place, and no other.
 pub fn most_requested(votes: [Form]) -> Shape {
   claim every form: Form { result.has(form) == is_most_requested(form, votes) }
@@ -29,6 +36,9 @@ pub fn most_requested(votes: [Form]) -> Shape {
   claim every later in 0..result.size {
     every earlier in 0..later { result[earlier] != result[later] }
   }
+
+  // Otherwise the same tie could count as a change, or be missed by the album.
+  claim is_in_order(result)
 
   // Whoever asks gets some answer.
   claim result.is_empty() == votes.is_empty()

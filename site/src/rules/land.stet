@@ -35,6 +35,10 @@ pub fn Plot.has_tanuki(self) -> Bool { @piece is some(:tanuki(_)) }
 
 // What this plot passes for: a building, or a tanuki's disguise. A hybrid passes for nothing.
 pub fn Plot.form(self) -> Form? {
+  claim every form: Form {
+    (result == form) == (@piece == Piece.building(form) or @piece == Piece.tanuki([form]))
+  }
+
   match @piece {
     some(:building(form)) => form
     some(:tanuki([form])) => form

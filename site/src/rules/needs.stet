@@ -20,6 +20,14 @@ pub fn needs_crossing(form: Form) -> Bool { form is :house | :kettle | :shrine }
 // A tanuki in disguise lives the part, so it has the needs of its form. That's how one change
 // leads to the next.
 pub fn needs_at(land: Land, spot: Spot) -> List<Form> {
+  spec is_by_stream = any other in grid.neighbors(spot) { land[other].ground == :stream }
+  claim match land[spot].form() {
+    some(form) if is_by_stream and needs_crossing(form) =>
+      result == [Form.bridge] + usual_needs(form)
+    some(form) => result == usual_needs(form)
+    none => result.is_empty()
+  }
+
   form = land[spot].form() else return []
   is_on_bank = grid.neighbors(spot).any(other => land[other].ground == :stream)
   if is_on_bank and needs_crossing(form) { return [Form.bridge] + usual_needs(form) }
@@ -59,9 +67,24 @@ pub fn wish_at(land: Land, spot: Spot) -> Form? {
   needs_at(land, spot).first_where(form => service_at(land, spot, form) != :well)
 }
 
+// Whether a neighbor other than this tanuki passes for the form.
+pub spec fn has_elsewhere(land: Land, from: Spot, tanuki: Spot, form: Form) -> Bool {
+  any other in grid.neighbors(from) { other != tanuki and land[other].form() == form }
+}
+
 // What a piece asks of the tanuki next door: the first need that nobody else meets well. If the
 // tanuki itself counted, it would lose its job by doing it.
 pub fn request(land: Land, from: Spot, tanuki: Spot) -> Form? {
+  // Whoever lacks something asks, and asks for the first thing that they lack.
+  spec wants = needs_at(land, from)
+  claim (result is none) == every need in wants { has_elsewhere(land, from, tanuki, need) }
+  claim every at, need in wants {
+    if not has_elsewhere(land, from, tanuki, need)
+        and every earlier in wants[..at] { has_elsewhere(land, from, tanuki, earlier) } {
+      result == need
+    }
+  }
+
   // Nobody asks for a thing that they don't need, or that they already have from someone else.
   claim if result is some(form) {
     needs_at(land, from).has(form)

@@ -1,5 +1,5 @@
 // The ripple that follows a new tile: each tanuki listens to its neighbors once, nearest first.
-import ./forms { Form, Shape, is_most_requested, most_requested }
+import ./forms { Form, Shape, is_in_order, is_most_requested, most_requested }
 import ./grid { Spot, distance }
 import ./land { Land, Piece, Plot }
 import ./needs { votes }
@@ -31,6 +31,12 @@ pub fn wanted_shape(land: Land, spot: Spot) -> Shape {
   claim if not cast.is_empty() {
     every form: Form { result.has(form) == is_most_requested(form, cast) }
   }
+
+  // A tanuki that nobody asks keeps its shape, whatever that is.
+  claim if cast.is_empty() and land[spot].piece is some(:tanuki(shape)) { result == shape }
+
+  // However the votes came in, the same leaders make the same shape.
+  claim if not cast.is_empty() { is_in_order(result) }
 
   // A tanuki never turns into a thing that nobody asked for.
   claim land[spot].piece == Piece.tanuki(result) or every form in result { cast.has(form) }
