@@ -21,6 +21,14 @@ pub table suits(tile: Tile, ground: Ground) -> Bool {
   _                  | _                  => false
 }
 
+// A real footbridge goes on the stream, other buildings go on meadows, and a tanuki goes on either.
+claim every ground: Ground {
+  suits(:tanuki, ground) == (ground is :meadow | :stream) and every form: Form {
+    suits(:building(form), ground)
+      == (ground == if form == :bridge { Ground.stream } else { Ground.meadow })
+  }
+}
+
 // A tanuki arrives as itself.
 pub fn Tile.piece(self) -> Piece {
   match self {

@@ -82,12 +82,14 @@ pub spec fn accounts_for(changes: [Change], before: Land, after: Land) -> Bool {
     }
 }
 
-// No tanuki changes twice, or before one that's nearer to the new tile.
+// No tanuki changes twice, or before one that's nearer to the new tile, or that's as near and
+// comes first in reading order.
 pub spec fn is_once_each_nearest_first(changes: [Change], origin: Spot) -> Bool {
   every later in 0..changes.size {
     every earlier in 0..later {
       changes[earlier].spot != changes[later].spot
         and distance(origin, changes[earlier].spot) <= distance(origin, changes[later].spot)
+        and goes_before(origin, changes[earlier].spot, changes[later].spot)
     }
   }
 }
