@@ -1,10 +1,10 @@
 // Days and nights. Each morning a cart brings some tiles, and night falls once they're placed.
 import ./forms { Form }
 import ./grid { Spot }
-import ./land { Land, Piece, Tile }
+import ./land { Land, Piece, Tile, suits }
 import ./needs { total_joy }
 import ./ripple { Change }
-import ./village { Village }
+import ./village { Village, is_turn }
 
 pub type Move = place(Tile, Spot) | dusk | dawn
 
@@ -56,7 +56,21 @@ pub fn Game.is_over(self) -> Bool {
   @is_night and @supply is :carts(carts) and @nights.size >= carts.size
 }
 
+// Whether the plot is empty, and the tile may go on its ground.
+spec fn has_room(land: Land, tile: Tile, spot: Spot) -> Bool {
+  land[spot].piece is none and suits(tile, land[spot].ground)
+}
+
 pub fn Game.allows(self, move: Move) -> Bool {
+  claim result == match (move, @supply) {
+    (:place(tile, spot), _) =>
+      not @is_night and @hand.has(tile) and has_room(@village.land, tile, spot)
+    (:dusk, :carts(_)) => false
+    (:dusk, :endless) => not @is_night
+    (:dawn, :carts(carts)) => @is_night and @nights.size < carts.size
+    (:dawn, :endless) => @is_night
+  }
+
   match move {
     :place(tile, spot) => not @is_night and @hand.has(tile) and @village.land[spot].accepts(tile)
     :dusk => not @is_night and @supply is :endless
@@ -78,6 +92,17 @@ pub fn Game.play(edit self, move: Move) -> Bool {
 
   // The dance changes nobody for good, so each tanuki has the same shape at dawn.
   claim if move is :dusk | :dawn { @village == old @village }
+
+  // A tile takes a turn by all the rules, and that's the turn that's recorded, to show and score.
+  claim if result and move is :place(tile, spot) {
+    @turns.last() is some(turn)
+      and @turns == old @turns + [turn]
+      and (turn.tile, turn.spot) == (tile, spot)
+      and is_turn(old @village.land, tile, spot, turn.changes, @village.land)
+      and turn.joy_gained == total_joy(@village.land) - total_joy(old @village.land)
+  }
+
+  claim if move is :dusk | :dawn { @turns == old @turns }
 
   if not @allows(move) { return false }
   match move {
