@@ -1,5 +1,6 @@
 import test_tabs { BrowserTab, css, wait }
 import ./helpers { open_festival, piece_at, place, plot }
+import ./rules/saves { three_games }
 
 with test_tabs
 
@@ -57,6 +58,32 @@ test "a ripple is shown one change at a time, nearest first" {
   expect tab.texts(css(".chronicle small")) == ["+9 joy, +5 applause"]
   expect tab.texts(css(".chronicle li"))
     == ["The tanuki at B3 became a kettle.", "The tanuki at C3 became a well."]
+}
+
+test "all of a long ripple is foretold, shown and told, one change at a time" {
+  tab = open_festival()
+  tab.store(:local, "teakettle-village", three_games)
+  tab.reload()
+  order = ["E3", "F3", "E4", "G4", "F5", "F2", "D3", "H4", "G5", "F6", "G6", "E1", "D2", "C4"]
+  after = order.map(name => piece_at(tab, name))
+  tab.click("Undo")
+  before = order.map(name => piece_at(tab, name))
+  for i in 0..order.size { expect before[i] != after[i] }
+
+  tab.click("House")
+  tab.hover(plot("F4"))
+  expect tab.count(css(".foreseen li")) == 14 and tab.texts(css(".promise")) == ["+23 joy"]
+
+  // Each look comes halfway between two changes.
+  tab.click(plot("F4"))
+  wait(225ms)
+  for shown in 0..=order.size {
+    expect order.map(name => piece_at(tab, name)) == after[..shown] + before[shown..]
+    expect tab.count(css(".past li")) == shown
+    wait(450ms)
+  }
+
+  for i, line in tab.texts(css(".past li")) { expect line.contains(" at {order[i]} ") }
 }
 
 test "Undo in the middle of a ripple stops it" {

@@ -4,7 +4,7 @@ import ./grid { Spot }
 import ./land { Land, Piece, Tile, suits }
 import ./needs { total_joy }
 import ./ripple { Change }
-import ./village { Village, is_turn }
+import ./village { Village, is_turn, just_placed }
 
 pub type Move = place(Tile, Spot) | dusk | dawn
 
@@ -27,6 +27,12 @@ pub type Game {
   // The village's joy on each night so far.
   pub readonly nights: List<Int> = [],
 }
+  // The latest turn's changes are still standing, so they can be wound back.
+  claim if @turns.last() is some(turn) {
+    ripple.is_once_each_nearest_first(turn.changes, turn.spot) and every change in turn.changes {
+      @village.land[change.spot].piece == Piece.tanuki(change.to)
+    }
+  }
 
 pub fn Game.new(take land: Land, take supply: Supply) -> Game {
   Game { village: Village(land), hand: delivery(supply, 0), supply }
@@ -123,7 +129,7 @@ pub fn Game.play(edit self, move: Move) -> Bool {
 fn Game.place(edit self, tile: Tile, spot: Spot) {
   joy_before = @joy()
   changes = @village.place(tile, spot) catch _ { panic("the plot was checked") }
-  @turns.push(Turn { tile, spot, changes, joy_gained: @joy() - joy_before })
+  @turns.push(Turn { tile, spot, changes, joy_gained: total_joy(@village.land) - joy_before })
   if @supply is :carts(_) and @hand.find(tile) is some(at) { _ = @hand.remove(at) }
 }
 
@@ -140,6 +146,20 @@ pub fn Game.after(self, move: Move) -> Game? {
 
 // The land partway through the latest turn, with its last few changes still to come.
 pub fn Game.land_before_last(self, count: Size) -> Land {
+  spec changes = @turns.last()?.changes else []
+  claim every at, change in changes {
+    result[change.spot].piece
+      == Piece.tanuki(if at < changes.size - count { change.to } else { change.from })
+  }
+
+  claim every spot: Spot {
+    result[spot] == @village.land[spot] or changes.any(c => c.spot == spot)
+  }
+
+  // No building is ever drawn as anything else, even for a moment.
+  claim every spot: Spot { ripple.only_shifted(@village.land[spot], result[spot]) }
+  claim if count == 0 { result == @village.land }
+
   var land = copy @village.land
   turn = @turns.last() else return land
   for change in turn.changes[max(0, turn.changes.size - count)..] {
@@ -147,4 +167,34 @@ pub fn Game.land_before_last(self, count: Size) -> Land {
   }
 
   land
+}
+
+// A ripple is shown as it happened. It starts from the new tile with nothing else changed, and
+// each tanuki changes in just the land whose requests it heard. Game.play gives what's required.
+pub proof fn ripple_is_shown_truly(before: Land, game: Game, turn: Turn, count: Size) {
+  require game.turns.last() == turn
+  require is_turn(before, turn.tile, turn.spot, turn.changes, game.village.land)
+
+  spec placed = just_placed(before, turn.tile, turn.spot)
+  spec shown = game.land_before_last(count)
+  spec next = turn.changes.size - count
+  claim if next <= 0 { shown == placed }
+  claim if 0 <= next < turn.changes.size {
+    shown == ripple.found_by(turn.changes[next].spot, turn.spot, placed, game.village.land)
+  }
+
+  prove every spot: Spot {
+    if next <= 0 { shown[spot] == placed[spot] }
+  }
+
+  prove every spot: Spot {
+    if 0 <= next < turn.changes.size {
+      shown[spot]
+        == if ripple.goes_before(turn.spot, spot, turn.changes[next].spot) {
+          game.village.land[spot]
+        } else {
+          placed[spot]
+        }
+    }
+  }
 }
