@@ -35,6 +35,10 @@ pub type Game {
   }
 
 pub fn Game.new(take land: Land, take supply: Supply) -> Game {
+  claim result.village.land == old land and result.supply == old supply
+  claim result.turns.is_empty() and result.nights.is_empty() and not result.is_night
+  claim if old supply is :carts([first, ..]) { result.hand == first }
+
   Game { village: Village(land), hand: delivery(supply, 0), supply }
 }
 
@@ -51,7 +55,13 @@ pub fn Game.applause(self) -> Int { @turns.sum(turn => applause_for(turn.changes
 
 pub fn Game.longest_ripple(self) -> Int { @turns.map(turn => turn.changes.size).max() else 0 }
 
-pub fn Game.score(self) -> Int { @nights.sum() + @applause() }
+pub fn Game.score(self) -> Int {
+  claim result
+    == @nights.sum()
+      + @turns.sum(turn => if turn.changes.size > 1 { 5 * (turn.changes.size - 1) } else { 0 })
+
+  @nights.sum() + @applause()
+}
 
 // The first day is day 1, and a night belongs to the day before it.
 pub fn Game.day(self) -> Int {
@@ -65,6 +75,12 @@ pub fn Game.is_over(self) -> Bool {
 // Whether the plot is empty, and the tile may go on its ground.
 spec fn has_room(land: Land, tile: Tile, spot: Spot) -> Bool {
   land[spot].piece is none and suits(tile, land[spot].ground)
+}
+
+spec fn can_place(hand: [Tile], land: Land) -> Bool {
+  any tile in hand {
+    any spot: Spot { has_room(land, tile, spot) }
+  }
 }
 
 pub fn Game.allows(self, move: Move) -> Bool {
@@ -110,6 +126,28 @@ pub fn Game.play(edit self, move: Move) -> Bool {
 
   claim if move is :dusk | :dawn { @turns == old @turns }
 
+  // A cart's tile is used once, and no other is lost with it. Each dawn brings the next cart.
+  claim @supply == old @supply
+  claim if result {
+    match (move, @supply) {
+      (:place(tile, _), :carts(_)) => is_permutation(@hand + [tile], old @hand)
+      (:dawn, :carts(carts)) => @hand == carts[old @nights.size]
+      (:dawn, :endless) => every tile: Tile { @hand.has(tile) }
+      else => @hand == old @hand
+    }
+  }
+
+  // Night falls when it's called, or else just when no tile from the cart has anywhere to go.
+  claim if result {
+    @is_night
+      == if @supply is :endless { move is :dusk } else { not can_place(@hand, @village.land) }
+  }
+
+  // Each night's joy is counted once, with the disguises on, and is never changed afterward.
+  claim if result {
+    @nights == if @is_night { old @nights + [total_joy(@village.land)] } else { old @nights }
+  }
+
   if not @allows(move) { return false }
   match move {
     :place(tile, spot) => @place(tile, spot)
@@ -122,6 +160,9 @@ pub fn Game.play(edit self, move: Move) -> Bool {
 
   // A tile that has nowhere to go can't hold up the night.
   is_stuck = @hand.all(tile => @village.spots_for(tile).is_empty())
+
+  // This step makes the proof of nightfall quick.
+  prove is_stuck == not can_place(@hand, @village.land)
   if is_stuck and not @is_night and @supply is :carts(_) { @fall_night() }
   true
 }

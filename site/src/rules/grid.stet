@@ -60,6 +60,9 @@ pub proof fn distance_is_fewest_steps(from: Spot, to: Spot) {
 
 pub const all_spots: List<Spot> = list_spots()
 
+// Whatever is added up over the map counts each spot, and counts it once.
+claim all_spots.size == spot_count and every spot: Spot { all_spots[spot] == spot }
+
 fn list_spots() -> List<Spot> {
   var spots = List<Spot>()
   for spot in 0..spot_count { spots.push(spot) }

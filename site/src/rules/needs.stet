@@ -1,7 +1,7 @@
 // What each piece needs from its neighbors, what it asks a tanuki for, and how happy it is.
 import ./forms { Form }
 import ./grid { Spot }
-import ./land { Land, Plot }
+import ./land { Land, Piece, Plot }
 
 // What a form needs next door, starting with what it wants most.
 pub fn usual_needs(form: Form) -> List<Form> {
@@ -41,11 +41,29 @@ pub table Service | joy: Int {
   well            | 3
 }
 
+pub spec fn passes_for(plot: Plot, form: Form) -> Bool {
+  plot.piece == Piece.building(form) or plot.piece == Piece.tanuki([form])
+}
+
+pub spec fn is_partly(plot: Plot, form: Form) -> Bool {
+  plot.piece is some(:tanuki(shape)) and shape.size > 1 and shape.has(form)
+}
+
+// A need brings 3 joy if it's met, and 1 if only hybrids meet it.
+pub spec fn joy_from(land: Land, spot: Spot, need: Form) -> Int {
+  if any other in grid.neighbors(spot) { passes_for(land[other], need) } { return 3 }
+  if any other in grid.neighbors(spot) { is_partly(land[other], need) } { 1 } else { 0 }
+}
+
 pub fn service_of(plot: Plot, form: Form) -> Service {
   // A hybrid does each of its jobs, and does it badly.
   claim if plot.piece is some(:tanuki(shape)) and shape.size > 1 {
     result == if shape.has(form) { Service.badly } else { Service.lacking }
   }
+
+  // Only the thing itself, or a whole disguise, does a job well.
+  claim (result == :well) == passes_for(plot, form)
+  claim (result == :badly) == is_partly(plot, form)
 
   if plot.form() == form { return :well }
   if plot.piece is some(:tanuki(shape)) and shape.has(form) { :badly } else { :lacking }
@@ -53,6 +71,8 @@ pub fn service_of(plot: Plot, form: Form) -> Service {
 
 // The best that any neighbor does, so two bad jobs don't add up to a good one.
 pub fn service_at(land: Land, spot: Spot, form: Form) -> Service {
+  claim result.joy == joy_from(land, spot, form)
+
   var best = Service.lacking
   for other in grid.neighbors(spot) {
     service = service_of(land[other], form)
@@ -64,6 +84,15 @@ pub fn service_at(land: Land, spot: Spot, form: Form) -> Service {
 
 // The first need of this piece that no neighbor meets well.
 pub fn wish_at(land: Land, spot: Spot) -> Form? {
+  spec wants = needs_at(land, spot)
+  claim (result is none) == every need in wants { joy_from(land, spot, need) == 3 }
+  claim every at, need in wants {
+    if joy_from(land, spot, need) < 3
+        and every earlier in wants[..at] { joy_from(land, spot, earlier) == 3 } {
+      result == need
+    }
+  }
+
   needs_at(land, spot).first_where(form => service_at(land, spot, form) != :well)
 }
 
@@ -107,7 +136,17 @@ pub fn votes(land: Land, tanuki: Spot) -> List<Form> {
 }
 
 pub fn joy_at(land: Land, spot: Spot) -> Int {
+  claim result == needs_at(land, spot).sum(need => joy_from(land, spot, need))
+  claim 0 <= result <= 12
+  claim never panics
+
   needs_at(land, spot).sum(form => service_at(land, spot, form).joy)
 }
 
-pub fn total_joy(land: Land) -> Int { grid.all_spots.sum(spot => joy_at(land, spot)) }
+pub fn total_joy(land: Land) -> Int {
+  claim never panics
+  claim result
+    == grid.all_spots.sum(spot => needs_at(land, spot).sum(need => joy_from(land, spot, need)))
+
+  grid.all_spots.sum(spot => joy_at(land, spot))
+}
