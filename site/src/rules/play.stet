@@ -1,5 +1,7 @@
 // A game is kept as its start and a list of moves, which is small to save and easy to take back.
 import ./game { Game, Move }
+import ./grid { Spot }
+import ./land { Tile }
 import ./tales { Tale }
 import ./valley
 
@@ -15,24 +17,87 @@ pub fn Setup.start(self) -> Game {
   }
 }
 
+// The game after these moves, leaving out any that isn't allowed when its time comes.
+spec fn replayed(start: Game, moves: [Move]) -> Game {
+  move = moves.last() else return start
+  before = replayed(start, moves[..moves.size - 1])
+  before.after(move) else before
+}
+
+spec fn tiles_in(moves: [Move]) -> Int { moves.count(move => move is :place(_, _)) }
+
 // Every move is checked again, so a list that someone has edited can't break a rule.
 pub fn Play.game(self) -> Game {
+  claim result == replayed(@setup.start(), @moves)
+
   var game = @setup.start()
-  for move in @moves { _ = game.play(move) }
+  for at, move in @moves {
+    invariant game == replayed(@setup.start(), @moves[..at])
+
+    _ = game.play(move)
+  }
+
   game
 }
 
 // Returns the game after the move, or none if the move isn't allowed.
 pub fn Play.make(edit self, move: Move) -> Game? {
+  claim result == (old self).game().after(move)
+  claim if result is none {
+    identical(self, old self)
+  } else {
+    identical(self, Play { setup: old @setup, moves: old @moves + [move] })
+  }
+
+  // What's saved replays to the game that you saw.
+  claim if result is some(game) and @game() returns again { again == game }
+
   next = try @game().after(move)
   @moves.push(move)
+  prove @moves[..@moves.size - 1] == old @moves
+  prove replayed(@setup.start(), @moves) == next
   next
 }
 
-pub fn Play.can_undo(self) -> Bool { @moves.any(move => move is :place(_, _)) }
+pub fn Play.can_undo(self) -> Bool {
+  claim result == (tiles_in(@moves) > 0)
+
+  @moves.any(move => move is :place(_, _))
+}
 
 // Takes back the latest tile, and any dusk or dawn that has come since.
 pub fn Play.undo(edit self) {
+  claim @setup == old @setup
+  claim if tiles_in(old @moves) == 0 { identical(self, old self) }
+  claim every at, move in old @moves {
+    if move is :place(_, _) and tiles_in((old @moves)[at + 1..]) == 0 {
+      @moves == (old @moves)[..at]
+    }
+  }
+
+  // It never costs you more than one tile.
+  claim tiles_in(@moves) == max(0, tiles_in(old @moves) - 1)
+
   at = @moves.find_last_where(move => move is :place(_, _)) else return
   @moves.truncate(at)
+}
+
+// Whatever dusks and dawns have followed a tile, Undo gives back the very game that it was placed
+// in. Nothing calls this, since it's here for its claim.
+pub fn undo_restores_the_game(play: Play, tile: Tile, spot: Spot, since: [Move]) -> Bool {
+  claim result
+
+  var later = copy play
+  if later.make(:place(tile, spot)) is none { return true }
+  for move in since {
+    invariant later.setup == play.setup and later.moves.size > play.moves.size
+    invariant later.moves[..play.moves.size] == play.moves
+    invariant later.moves[play.moves.size] is :place(_, _)
+    invariant tiles_in(later.moves[play.moves.size + 1..]) == 0
+
+    if move is :dusk | :dawn { _ = later.make(move) }
+  }
+
+  later.undo()
+  later == play and later.game() == play.game()
 }

@@ -1,5 +1,3 @@
-import ./land { Tile }
-
 fn place_somewhere(edit play: Play) {
   game = play.game()
   spot = game.village.spots_for(game.hand[0])[0]
