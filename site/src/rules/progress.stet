@@ -3,6 +3,7 @@ import json { Json }
 import ./game { Game, Move }
 import ./hybrids { Hybrid, hybrid_of }
 import ./play { Play, Setup }
+import ./ripple { Change }
 import ./tales { Tale }
 
 pub table Mode | label: Str {
@@ -35,11 +36,42 @@ pub data Progress {
 
 pub Progress is Json
 
+// Each mode has one game at most. That's so at first, and only an edited save can break it.
+spec fn is_tidy(progress: Progress) -> Bool {
+  (every play in progress.shelf { mode_of(play.setup) != mode_of(progress.current.setup) })
+    and every a in progress.shelf {
+      every b in progress.shelf {
+        if mode_of(a.setup) == mode_of(b.setup) { a == b }
+      }
+    }
+}
+
+claim is_tidy(Progress {})
+
+// No tale's win or hybrid has been lost, and no best score has gone down.
+spec fn keeps_honors(before: Progress, after: Progress) -> Bool {
+  (every tale in before.tales_won { after.tales_won.has(tale) })
+    and (every hybrid in before.album { after.album.has(hybrid) })
+    and every number, best in before.best_scores {
+      after.best_scores.get(number) is some(now) and now >= best
+    }
+}
+
 pub fn Progress.switch_to(edit self, mode: Mode) {
   claim mode_of(@current.setup) == mode
 
   // Looking at another mode never costs you the game that you were playing.
   claim @current == old @current or @shelf.has(old @current)
+
+  // Nor any other, and you come back to each one as you left it.
+  claim every play in old @shelf { mode_of(play.setup) == mode or @shelf.has(play) }
+  claim if is_tidy(old self) {
+    is_tidy(self) and every play in old @shelf {
+      if mode_of(play.setup) == mode { @current == play }
+    }
+  }
+
+  claim keeps_honors(old self, self)
 
   if mode_of(@current.setup) == mode { return }
   waiting = @shelf.first_where(play => mode_of(play.setup) == mode)
@@ -50,20 +82,65 @@ pub fn Progress.switch_to(edit self, mode: Mode) {
 
 // Begins a new game, in place of the one that its mode had.
 pub fn Progress.start(edit self, setup: Setup) {
+  claim @current.setup == setup and @current.moves.is_empty()
+  claim every play in old @shelf + [old @current] {
+    mode_of(play.setup) == mode_of(setup) or @shelf.has(play)
+  }
+
+  claim if is_tidy(old self) { is_tidy(self) }
+  claim keeps_honors(old self, self)
+
   @switch_to(mode_of(setup))
   @current = Play { setup }
 }
 
 // Returns false if the move isn't allowed.
 pub fn Progress.make(edit self, move: Move) -> Bool {
+  claim result == (old self).current.game().allows(move)
+  claim if result {
+    @current.moves == old @current.moves + [move]
+  } else {
+    identical(self, old self)
+  }
+
+  claim @current.setup == old @current.setup and @shelf == old @shelf
+  claim keeps_honors(old self, self)
+
   game = @current.make(move) else return false
   @honor(game)
   true
 }
 
+spec fn makes(changes: [Change], hybrid: Hybrid) -> Bool {
+  any change in changes { hybrid_of(change.to) == hybrid }
+}
+
 // What has been earned stays earned, even after an Undo.
 fn Progress.honor(edit self, game: Game) {
-  for change in game.turns.flat_map(turn => turn.changes) {
+  claim every tale: Tale {
+    @tales_won.has(tale)
+      == (old @tales_won.has(tale) or (@current.setup == :tale(tale) and tale.is_won(game)))
+  }
+
+  spec seen = game.turns.flat_map(turn => turn.changes)
+  claim every hybrid: Hybrid {
+    @album.has(hybrid) == (old @album.has(hybrid) or makes(seen, hybrid))
+  }
+
+  claim every number: Int {
+    @best_scores.get(number)
+      == if @current.setup == :festival(number) and game.is_over() {
+        some(max(game.score(), old @best_scores.get(number) else 0))
+      } else {
+        old @best_scores.get(number)
+      }
+  }
+
+  for at, change in game.turns.flat_map(turn => turn.changes) {
+    invariant every hybrid: Hybrid {
+      @album.has(hybrid) == (old @album.has(hybrid) or makes(seen[..at], hybrid))
+    }
+
     if hybrid_of(change.to) is some(hybrid) and not @album.has(hybrid) { @album.push(hybrid) }
   }
 
