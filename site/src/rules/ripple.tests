@@ -1,7 +1,14 @@
 // Compares whole turns with a slow model, which shares no geometry, needs or voting with the rules.
+import json
+import random
 import ./forms { Form }
+import ./game { Game, Move }
 import ./land { Tile, read_map }
 import ./needs { total_joy }
+import ./progress { Progress }
+import ./saves { three_games }
+import ./tales { Tale }
+import ./valley
 import ./village { Village }
 
 data Cell {
@@ -54,7 +61,7 @@ fn model_shape(cells: [Cell], tanuki: Cell) -> List<Form> {
 
 fn model_turn(edit cells: List<Cell>, at: Int) -> List<(Int, Shape)> {
   var changes = List<(Int, Shape)>()
-  for ring in 0..10 {
+  for ring in 0..=10 {
     for i in 0..cells.size {
       if not cells[i].is_tanuki or steps_between(cells[at], cells[i]) != ring { continue }
       shape = model_shape(cells, cells[i])
@@ -103,4 +110,98 @@ test "every turn agrees with a slow model" (moves: List<(Tile, GladeIndex)>) {
     expect changes.map(change => (Int(change.spot), change.to)) == model_turn(edit cells, at)
     expect total_joy(village.land) == model_joy(cells)
   }
+}
+
+fn cells_of(land: Land) -> List<Cell> {
+  var cells = List<Cell>()
+  for spot, plot in land {
+    if plot.ground == :sky { continue }
+    y = spot / 8
+    x = spot % 8 * 2 + if y % 2 == 0 { 1 } else { 0 }
+    var cell = Cell { spot, x, y, is_stream: plot.ground == :stream }
+    match plot.piece {
+      some(:building(form)) => cell.forms = [form]
+      some(:tanuki(shape)) => (cell.is_tanuki, cell.forms) = (true, shape)
+      none => {}
+    }
+
+    cells.push(cell)
+  }
+
+  cells
+}
+
+// Plays the moves in both the game and the model, and compares the whole map after each one.
+fn compare_game(take game: Game, moves: [Move]) {
+  var cells = cells_of(game.village.land), score = 0
+  for move in moves {
+    joy_before = model_joy(cells)
+    expect game.play(move)
+    if move is :place(tile, spot) {
+      at = cells.find_where(cell => cell.spot == spot) else panic("a tile went in the sky")
+      match tile {
+        :building(form) => cells[at].forms = [form]
+        :tanuki => cells[at].is_tanuki = true
+      }
+
+      changes = model_turn(edit cells, at)
+      turn = game.turns.last() else panic("the turn wasn't recorded")
+      expect turn.changes.map(change => (Int(change.spot), change.to)) == changes
+      expect turn.joy_gained == model_joy(cells) - joy_before
+      if changes.size > 1 { score += 5 * (changes.size - 1) }
+    }
+
+    if game.is_night { score += model_joy(cells) }
+    expect cells_of(game.village.land) == cells
+    expect game.score() == score
+  }
+}
+
+// Moves that go on until the game is over or the map is full. Tanuki are favored, for the ripples.
+fn random_moves(take game: Game, seed: Int) -> List<Move> {
+  var rng = random.new(seed), moves = List<Move>()
+  while not game.is_over() {
+    tiles = game.hand.filter(tile => not game.village.spots_for(tile).is_empty())
+    move = if game.is_night {
+      Move.dawn
+    } else if game.allows(:dusk) and rng.chance(0.1) {
+      Move.dusk
+    } else {
+      any_tile = rng.choice(tiles) else break
+      tile = if tiles.has(:tanuki) and rng.chance(0.5) { Tile.tanuki } else { any_tile }
+      Move.place(tile, rng.choice(game.village.spots_for(tile)) else panic("the tile had room"))
+    }
+
+    expect game.play(move)
+    moves.push(move)
+  }
+
+  moves
+}
+
+test "a whole festival agrees with the slow model" (number: u16, seed: u32) {
+  set_time_limit(120s)
+  game = valley.festival(number)
+  compare_game(game, random_moves(game, seed))
+}
+
+test "a valley that's built on until it's full agrees with the slow model" (
+  number: u16,
+  seed: u32,
+) {
+  set_time_limit(120s)
+  game = valley.sandbox(number)
+  moves = random_moves(game, seed)
+  expect moves.count(move => move is :place(_, _)) == 39
+  compare_game(game, moves)
+}
+
+test "every tale agrees with the slow model" (tale: Tale, seed: u32) {
+  compare_game(tale.start(), random_moves(tale.start(), seed))
+}
+
+// These have a ripple of 14 and three-way hybrids, which random games can't be counted on for.
+test "the saved games agree with the slow model" {
+  progress = json.decode<Progress>(three_games)
+  for play in progress.shelf + [progress.current] { compare_game(play.setup.start(), play.moves) }
 }
