@@ -3,6 +3,7 @@ import ./banner { Banner }
 import ./restart { Restart }
 import ./rules/fox
 import ./rules/needs { total_joy }
+import ./rules/play { Setup }
 import ./rules/valley
 import ./session
 import ./words
@@ -12,6 +13,7 @@ live score = session.nights.sum() + session.game.applause()
 // She plays the whole festival to find this out, so it's only worked out when the valley changes.
 live fox_score = fox.play_out(valley.festival(@valley_number)).score()
 live valley_number = if session.setup is :festival(number) { number } else { 1 }
+live next_valley = Setup.festival(valley.next_number(@valley_number))
 
 pub view Story() {
   <section class="note story">
@@ -39,7 +41,7 @@ pub view Story() {
       <div><dt>"Applause"</dt><dd>{session.game.applause()}</dd></div>
       <div><dt>"Score"</dt><dd>{@score}</dd></div>
     </dl>
-    <Restart same={:festival(@valley_number)} another={:festival(@valley_number + 1)}/>
+    <Restart same={:festival(@valley_number)} another={@next_valley}/>
   </section>
 }
 
@@ -49,7 +51,7 @@ pub view Nightfall() {
       title={words.verdict(@score, @fox_score)}
       detail="You scored {@score}, and the fox scored {@fox_score}."
     >
-      <button class="primary" autofocus on.click={session.start(:festival(@valley_number + 1))}>
+      <button class="primary" autofocus on.click={session.start(@next_valley)}>
         "Next valley"
       </button>
     </Banner>

@@ -3,6 +3,7 @@ import icons { Icon }
 import ./banner { Banner }
 import ./restart { Restart }
 import ./rules/needs { total_joy }
+import ./rules/valley
 import ./session
 import ./words
 
@@ -20,7 +21,7 @@ pub view Story(number: Int) {
     <button disabled={session.game.is_night} on.click={session.call_night()}>
       <Icon name={icons.moon}/>"Call the night"
     </button>
-    <Restart same={:sandbox(number)} another={:sandbox(number + 1)}/>
+    <Restart same={:sandbox(number)} another={:sandbox(valley.next_number(number))}/>
   </section>
 }
 

@@ -55,6 +55,18 @@ test "a damaged save starts again from the first tale" {
   expect tab.is_visible("Tea for Two")
 }
 
+test "a save with the last possible valley number opens, and leads back to the first" {
+  tab = open_quietly()
+  for mode in ["festival", "sandbox"] {
+    save = `{"current":{"setup":{"MODE":9223372036854775807}}}`.replace("MODE", mode)
+    tab.store(:local, "teakettle-village", save)
+    tab.reload()
+    expect tab.is_visible("Valley 9223372036854775807")
+    tab.click("Another valley")
+    expect tab.is_visible("Valley 1")
+  }
+}
+
 test "leaving a half-built village asks first" {
   tab = open_festival()
   place(tab, "Kettle", "B3")

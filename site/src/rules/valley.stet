@@ -55,6 +55,9 @@ fn fill_carts(edit rng: Rng) -> List<List<Tile>> {
   })
 }
 
+// A save can hold any number, so the last one leads back to the first.
+pub fn next_number(number: Int) -> Int { number.checked_add(1) else 1 }
+
 pub fn festival(number: Int) -> Game {
   var rng = random.new(number)
   var land = wild_land(edit rng)
