@@ -32,7 +32,9 @@ fn wild_land(edit rng: Rng) -> Land {
   for row in 0..grid.rows {
     spot = grid.spot_at(row, half_steps) else panic("the stream stays on the grid")
     land[spot].ground = :stream
-    goes_left = half_steps > 9 or (half_steps >= 5 and rng.chance(0.5))
+
+    // Saves rest on this. Stet promises that `float` stays the same, but doesn't for `chance`.
+    goes_left = half_steps > 9 or (half_steps >= 5 and rng.float() < 0.5)
     half_steps += if goes_left { -1 } else { 1 }
   }
 
