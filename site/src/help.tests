@@ -3,6 +3,22 @@ import ./helpers { open_festival, piece_at, plot }
 
 with test_tabs
 
+test "the help gives every form's needs, in order" {
+  tab = open_festival()
+  tab.click("How to play")
+  bank = "By the stream, it wants a footbridge first."
+  for line in [
+    "company to its neighbors, and wants a kettle, then a well, then a shrine. {bank}",
+    "tea to its neighbors, and wants a well, then a house, then a lantern. {bank}",
+    "water to its neighbors, and needs nothing.",
+    "a crossing to its neighbors, and wants a lantern.",
+    "light to its neighbors, and needs nothing.",
+    "a blessing to its neighbors, and wants a house, then a lantern. {bank}",
+  ] {
+    expect tab.texts(css(".wants li")).count(text => text.ends_with("It gives {line}")) == 1
+  }
+}
+
 test "the shortcuts do what the help says" {
   tab = open_festival()
   for name in ["Kettle", "House", "Tanuki ×3", "Kettle"] {

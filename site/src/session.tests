@@ -40,6 +40,33 @@ test "two tabs build the same village" {
   }
 }
 
+test "two tabs that play at the same moment lose no tile, and can't share a plot" {
+  first = open_festival()
+  second = open_tab("/")
+  place(first, "Tanuki", "C4")
+  place(second, "Kettle", "C4")
+  place(second, "Kettle", "F1")
+  place(first, "Tanuki", "G4")
+  wait(3s)
+  for tab in [first, second] {
+    expect ["C4", "F1", "G4"].map(name => piece_at(tab, name))
+      == ["Tanuki as a house", "Kettle", "Tanuki"]
+    expect tab.texts(css(".tile")) == ["Tanuki", "House"]
+  }
+}
+
+test "Undo in another tab stops a ripple, and doesn't wind back the turn before it" {
+  first = open_festival()
+  second = open_tab("/")
+  place(first, "Tanuki", "C4")
+  wait(3s)
+  place(first, "House", "B3")
+  second.click("Undo")
+  wait(100ms)
+  expect (piece_at(first, "B3"), piece_at(first, "C4")) == ("Meadow", "Tanuki as a house")
+  expect first.count(css(".ring")) == 0
+}
+
 test "the game goes on when it can't be saved" {
   tab = open_festival()
   tab.set_storage_full(true)

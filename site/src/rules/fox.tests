@@ -12,3 +12,13 @@ test "the fox plays a whole festival" {
   game = play_out(valley.festival(1))
   expect game.nights.size == 5 and game.turns.size == 25
 }
+
+test "the fox finishes the festival in any valley" (number: Int) {
+  set_time_limit(120s)
+  game = play_out(valley.festival(number))
+  expect game.is_over() and game.nights.size == 5
+}
+
+test "the fox's score stays the one that players have been trying to beat" {
+  expect play_out(valley.festival(1)).score() == 392
+}

@@ -83,7 +83,7 @@ pub fn Play.undo(edit self) {
 }
 
 // Whatever dusks and dawns have followed a tile, Undo gives back the very game that it was placed
-// in. Nothing calls this, since it's here for its claim.
+// in. The page doesn't call this, since it's here for its claim.
 pub fn undo_restores_the_game(play: Play, tile: Tile, spot: Spot, since: [Move]) -> Bool {
   claim result
 

@@ -51,3 +51,17 @@ test "every tale's map includes the middle, and starts with each tanuki content"
     expect ripple.spread(edit land, grid.middle).is_empty()
   }
 }
+
+test "a goal is met by its very number or shape, and not by a near miss" {
+  // The shrine makes a house, a kettle and a well of the three, for 15 joy.
+  var relay = Game(read_map(" . T T T"), :endless)
+  expect relay.play(:place(shrine, 0))
+  expect Goal.joy(15).is_met(relay) and not Goal.joy(16).is_met(relay)
+  expect Goal.ripple(3).is_met(relay) and not Goal.ripple(4).is_met(relay)
+
+  var tie = Game(read_map(" H . H ~"), :endless)
+  expect tie.play(:place(:tanuki, 1))
+  expect Goal.hybrid([:kettle, :bridge]).is_met(tie)
+  expect not Goal.hybrid([:kettle, :well]).is_met(tie)
+  expect not Goal.hybrid([:kettle, :well, :bridge]).is_met(tie)
+}
