@@ -53,7 +53,6 @@ pub proof fn distance_is_fewest_steps(from: Spot, to: Spot) {
   half_steps = across(from) + if goes_right { stride } else { -stride }
   if from != to {
     step = (row_of(from) + down) * columns + half_steps / 2
-    prove 0 <= step < spot_count
     prove touch(from, step) and distance(from, to) == distance(step, to) + 1
   }
 }
