@@ -1,5 +1,9 @@
+import json
 import test_tabs { BrowserTab, css, wait }
-import ./helpers { act_out, open_quietly, plot }
+import ./helpers { act_out, open_quietly, place, plot }
+import ./rules/land { Plot }
+import ./rules/progress { Progress }
+import ./rules/saves { three_games }
 import ./rules/tales { winning_moves }
 
 with test_tabs
@@ -10,9 +14,9 @@ const telltales = [
   ("lantern", ".paper"), ("shrine", "path.crimson"), ("leaf", ".leaf"), ("tail", ".tail"),
 ]
 
-fn drawn_at(tab: BrowserTab, name: Str) -> List<Text> {
+fn drawn_at(tab: BrowserTab, name: Str, layer: Str = "") -> List<Text> {
   telltales
-    .filter(((_, part)) => tab.count(css("[data-spot={name}] {part}")) > 0)
+    .filter(((_, part)) => tab.count(css("[data-spot={name}] {layer} {part}")) > 0)
     .map(((thing, _)) => "{thing}")
 }
 
@@ -33,6 +37,57 @@ test "a three-way tie is drawn in three parts" {
   tab.click(plot("E4"))
   wait(600ms)
   expect drawn_at(tab, "D4") == ["kettle", "well", "lantern", "leaf", "tail"]
+}
+
+test "a five-way tie is foretold and drawn in five parts, with its tail" {
+  tab = open_quietly()
+  tab.click("Free build")
+  for (tile, name) in [
+    ("House", "D2"), ("House", "D3"), ("Tanuki", "E1"), ("Kettle", "D1"), ("Tanuki", "E2"),
+    ("Shrine", "D4"), ("Kettle", "C2"), ("Tanuki", "C3"),
+  ] {
+    place(tab, tile, name)
+  }
+
+  wait(5s)
+  parts: List<Text> = ["house", "well", "bridge", "lantern", "shrine", "leaf", "tail"]
+  tab.click("Shrine")
+  tab.hover(plot("C4"))
+  expect drawn_at(tab, "C3", layer: ".ghost-piece") == parts
+  tab.click(plot("C4"))
+  wait(5s)
+  expect drawn_at(tab, "C3") == parts and tab.count(css(".ghost-piece")) == 0
+}
+
+fn parts_of(piece: Piece, is_night: Bool) -> List<Text> {
+  match piece {
+    :building(form) => [form.name]
+    :tanuki(_) if is_night => ["leaf", "tail"]
+    :tanuki([form]) => [form.name, "leaf"]
+    :tanuki(shape) => shape.map(form => "{form.name}") + ["leaf", "tail"]
+  }
+}
+
+fn expect_drawn(tab: BrowserTab, plots: [Plot], is_night: Bool) {
+  for spot in grid.all_spots {
+    piece = plots[spot].piece else continue
+    name = grid.name_of(spot)
+    expect drawn_at(tab, name) == parts_of(piece, is_night)
+    dancers = if is_night and piece is :tanuki(_) { 1 } else { 0 }
+    expect tab.count(css("[data-spot={name}] .dancer")) == dancers
+  }
+}
+
+test "in a full valley every disguise drops at night and is back at dawn, and no building changes" {
+  plots = json.decode<Progress>(three_games).current.game().village.land
+  tab = open_quietly()
+  tab.store(:local, "teakettle-village", three_games)
+  tab.reload()
+  expect_drawn(tab, plots, is_night: false)
+  tab.click("Call the night")
+  expect_drawn(tab, plots, is_night: true)
+  tab.click("Greet the morning")
+  expect_drawn(tab, plots, is_night: false)
 }
 
 test "plots are drawn touching exactly when they're neighbors" {

@@ -65,3 +65,10 @@ test "a goal is met by its very number or shape, and not by a near miss" {
   expect not Goal.hybrid([:kettle, :well]).is_met(tie)
   expect not Goal.hybrid([:kettle, :well, :bridge]).is_met(tie)
 }
+
+test "a goal that's met with a tile still in hand isn't a win yet" {
+  var game = Game(read_map(" . T T T ."), :carts([[shrine, house]]))
+  expect game.play(:place(shrine, 0)) and Tale.relay.puzzle().goal.is_met(game)
+  expect not Tale.relay.is_won(game)
+  expect game.play(:place(house, 4)) and Tale.relay.is_won(game)
+}
