@@ -28,3 +28,10 @@ action begin(setup: Setup) {
 
   session.start(setup)
 }
+
+// The question is about the village as it was, so it's withdrawn if another tab changes that.
+task withdraw_question {
+  restart on session.play
+
+  begin.stop()
+}
