@@ -42,3 +42,12 @@ test "a plot that a finger pointed at is forgotten when the map changes" {
   tab.fire_event("Tale 2", "click")
   expect tab.is_visible("Half and Half") and tab.count(css(".cursor")) == 0
 }
+
+test "Enter doesn't place a tile on one plot while the page foretells it on another" {
+  tab = open_festival()
+  tab.focus(plot("B3"))
+  tab.hover(plot("D3"))
+  expect tab.texts(css(".foreseen h3")) == ["Tanuki at D3? +0 joy"]
+  tab.press("enter")
+  expect piece_at(tab, "B3") == "Meadow"
+}
