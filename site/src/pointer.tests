@@ -1,5 +1,5 @@
-import test_tabs { css, open_blank_tab }
-import ./helpers { open_festival, piece_at, plot }
+import test_tabs { BrowserTab, css, open_blank_tab }
+import ./helpers { open_festival, open_quietly, piece_at, plot }
 
 with test_tabs
 
@@ -50,4 +50,52 @@ test "Enter doesn't place a tile on one plot while the page foretells it on anot
   expect tab.texts(css(".foreseen h3")) == ["Tanuki at D3? +0 joy"]
   tab.press("enter")
   expect piece_at(tab, "B3") == "Meadow"
+}
+
+// Each way that the plot that's pointed at, or the one that has the keyboard, can move.
+type Gesture = mouse_on | mouse_off | tab_key | arrow_key | finger
+
+fn make_gesture(tab: BrowserTab, gesture: Gesture) {
+  match gesture {
+    :mouse_on => tab.hover(plot("C4"))
+    :mouse_off => tab.hover("Album")
+    :tab_key => tab.focus(plot("B3"))
+    :arrow_key => tab.press("down")
+    :finger => tab.tap(plot("B5"))
+  }
+}
+
+// Such as "Tanuki at B3", for the turn that's foretold or the one that was played.
+fn told(tab: BrowserTab, note: Str) -> Text? {
+  heading = try tab.texts(css("{note} h3")).first()
+  heading.first_bytes("Tanuki at B3".size)
+}
+
+test "however mouse, keys and finger are mixed, a key places only the tile that's foretold" {
+  set_time_limit(120s)
+  key = each("enter", "space")
+  tab = open_quietly()
+  tab.click("Free build")
+  for first in Gesture.all {
+    for second in Gesture.all {
+      // Two taps on one plot would place the tile themselves.
+      if first == :finger and second == :finger { continue }
+      tab.focus(plot("C2"))
+      make_gesture(tab, first)
+      make_gesture(tab, second)
+
+      // It may take one press to point, but never more.
+      for _ in 0..2 {
+        foretold = told(tab, ".foreseen")
+        tab.press(key)
+        if told(tab, ".past") is some(played) {
+          expect played == foretold
+          break
+        }
+      }
+
+      expect tab.is_enabled("Undo")
+      tab.click("Undo")
+    }
+  }
 }
