@@ -27,14 +27,14 @@ pub fn leave(event: PointerEvent) {
 
 pub fn press(event: PointerEvent) { @is_touching = event.touch }
 
-// A finger can't hover, so its first tap points and its second places.
-pub fn click(at: Spot) {
-  if @is_touching and @spot != at {
-    @spot = at
-    return
-  }
+// A finger can't hover, and the mouse may be pointing away from the keyboard's plot. So a tap or a
+// key points at its plot if need be, and the next one places what's foretold there.
+fn point_or_place(at: Spot) {
+  if @spot == at { session.place_at(at) } else { @spot = at }
+}
 
-  session.place_at(at)
+pub fn click(at: Spot) {
+  if @is_touching { point_or_place(at) } else { session.place_at(at) }
 }
 
 pub fn focus(at: Spot) {
@@ -53,7 +53,7 @@ pub fn key_down(event: KeyEvent, at: Spot) {
     "ArrowRight" => step(at, 0, 2)
     "ArrowUp" => step(at, -1, 0)
     "ArrowDown" => step(at, 1, 0)
-    "Enter" | " " => session.place_at(at)
+    "Enter" | " " => point_or_place(at)
     else => return
   }
 
