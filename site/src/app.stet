@@ -18,7 +18,10 @@ import ./rules/hybrids { Hybrid }
 import ./rules/progress { Mode }
 import ./sandbox
 import ./session
+import ./speaker { BrowserSpeaker, Speaker }
 import ./tale
+
+with Speaker = BrowserSpeaker {}
 
 type Reading = nothing | album | help
 

@@ -1,6 +1,6 @@
 // The page's few sounds, which are all made as they're played.
-import browser
 import storage
+import ./speaker { Note, Speaker }
 
 live muted = storage.slot("teakettle-muted", false)
 pub live is_muted = @muted.value
@@ -10,9 +10,6 @@ pub fn toggle() {
   knock()
 }
 
-// A browser allows sound only after a click or a key press, so the first knock makes this.
-var audio: AudioContext? = none
-
 // The yo scale of Japanese folk songs, in hertz. Each later octave doubles it.
 const scale = [293.66, 329.63, 392.0, 440.0, 493.88]
 
@@ -20,26 +17,13 @@ fn pitch(step: Size) -> F64 {
   scale[step % scale.size] * F64(2.pow(min(step / scale.size, 2)))
 }
 
-// One note, which slides from one pitch to the other as it fades.
 fn strike(from: F64, to: F64, loudness: F64, seconds: F64) {
-  context = @audio else return
-  if @is_muted { return }
-  now = context.current_time
-  tone = OscillatorNode(context, type: :triangle)
-  tone.frequency.set_value_at_time(from, now)
-  tone.frequency.exponential_ramp_to_value_at_time(to, now + seconds)
-  volume = GainNode(context)
-  volume.gain.set_value_at_time(loudness, now)
-  volume.gain.exponential_ramp_to_value_at_time(0.001, now + seconds)
-  tone.connect(volume)
-  volume.connect(context.destination)
-  tone.start(now)
-  tone.stop(now + seconds)
+  if not @is_muted { Speaker.play(Note { from, to, loudness, seconds }) }
 }
 
 pub fn knock() {
   if @is_muted { return }
-  if @audio is none and window.supports("AudioContext") { @audio = AudioContext() }
+  Speaker.wake()
   strike(260.0, 120.0, 0.25, 0.12)
 }
 

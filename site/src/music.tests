@@ -15,3 +15,24 @@ test "a ripple and a whole dance play with the sound on" with test_tabs {
   wait(20s)
   expect tab.is_visible("Pon poko pon! You did it.")
 }
+
+type Listener { is_awake: Bool = false, notes_heard: Int = 0 }
+
+Listener is Speaker {
+  fn wake(edit self) { @is_awake = true }
+
+  fn play(edit self, _note: Note) {
+    if @is_awake { @notes_heard += 1 }
+  }
+}
+
+test "a tile knocks and its change rings, unless the sound is off"
+    with test_tabs, Speaker = Listener {} {
+  tab = open_tab("/")
+  tab.click(plot("D4"))
+  wait(1s)
+  expect Speaker.notes_heard == 2
+  tab.click("Sound")
+  wait(20s)
+  expect tab.is_visible("Pon poko pon! You did it.") and Speaker.notes_heard == 2
+}
