@@ -36,3 +36,15 @@ test "a tile knocks and its change rings, unless the sound is off"
   wait(20s)
   expect tab.is_visible("Pon poko pon! You did it.") and Speaker.notes_heard == 2
 }
+
+// The tune has a note for each digit, and the drum has four beats in every eight.
+const dance_notes = tune.bytes.count(note => note != '-') + tune.size / 2
+
+test "the dance is heard if calling the night is a visit's first move"
+    with test_tabs, Speaker = Listener {} {
+  tab = open_tab("/")
+  tab.click("Free build")
+  tab.click("Call the night")
+  wait(20s)
+  expect Speaker.notes_heard == dance_notes
+}
