@@ -1,5 +1,8 @@
-import test_tabs { open_tab, wait }
+import json
+import test_tabs { BrowserTab, open_blank_tab, open_tab, role, wait }
 import ./helpers { plot }
+import ./rules/fox
+import ./rules/progress { Progress }
 
 test "the sound stays off once it's turned off" with test_tabs {
   tab = open_tab("/")
@@ -47,4 +50,35 @@ test "the dance is heard if calling the night is a visit's first move"
   tab.click("Call the night")
   wait(20s)
   expect Speaker.notes_heard == dance_notes
+}
+
+// A free build is open by day, and the festival waits on the shelf at its first night.
+fn open_before_a_dance() -> BrowserTab {
+  var saved = Progress {}
+  saved.start(:festival(1))
+  while fox.best_move(saved.current.game()) is some(move) { expect saved.make(move) }
+  saved.switch_to(:sandbox)
+  tab = open_blank_tab()
+  tab.store(:local, "teakettle-village", json.encode(saved))
+  tab.visit("/")
+  tab
+}
+
+type Cue = click_night | key_night | click_festival | key_festival
+
+test "however a visit's first press starts a dance, all of it is heard"
+    with test_tabs, Speaker = Listener {} {
+  tab = open_before_a_dance()
+
+  // A browser would refuse this before a press, and the sound might then stay off.
+  expect not Speaker.is_awake
+  match each(Cue.all) {
+    :click_night => tab.click("Call the night")
+    :key_night => tab.press_in("Call the night", "enter")
+    :click_festival => tab.click("Festival")
+    :key_festival => tab.press_in(role(:tab, "Free build"), "left")
+  }
+
+  wait(20s)
+  expect tab.is_visible("Greet the morning") and Speaker.notes_heard == dance_notes
 }
