@@ -5,8 +5,14 @@ import ./speaker { Note, Speaker }
 live muted = storage.slot("teakettle-muted", false)
 pub live is_muted = @muted.value
 
+// Call this for any press that may lead to a sound, since the browser allows none before one.
+pub fn wake() {
+  if not @is_muted { Speaker.wake() }
+}
+
 pub fn toggle() {
   @muted.set(not @is_muted)
+  wake()
   knock()
 }
 
@@ -21,11 +27,7 @@ fn strike(from: F64, to: F64, loudness: F64, seconds: F64) {
   if not @is_muted { Speaker.play(Note { from, to, loudness, seconds }) }
 }
 
-pub fn knock() {
-  if @is_muted { return }
-  Speaker.wake()
-  strike(260.0, 120.0, 0.25, 0.12)
-}
+pub fn knock() { strike(260.0, 120.0, 0.25, 0.12) }
 
 // A ripple climbs the scale, and a tanuki that gets stuck goes flat.
 pub fn pluck(step: Size, is_stuck: Bool) {

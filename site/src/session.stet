@@ -94,7 +94,10 @@ fn announce_finds(known: Size) {
   }
 }
 
-fn make(move: Move) -> Bool { @saved.change(it => it.make(move)) }
+fn make(move: Move) -> Bool {
+  music.wake()
+  @saved.change(it => it.make(move))
+}
 
 pub fn greet_dawn() { _ = make(:dawn) }
 
@@ -106,6 +109,8 @@ pub fn undo() {
 }
 
 pub fn switch_to(next: Mode) {
+  // That game may have been left at night, with a dance to play.
+  music.wake()
   end_ripple()
   @chosen = none
   @saved.change(it => it.switch_to(next))
