@@ -100,6 +100,15 @@ pub fn Game.allows(self, move: Move) -> Bool {
   }
 }
 
+// A score is final, and a tale is judged, only once there's nothing left to play.
+claim every game: Game {
+  if game.is_over() {
+    game.is_night and every move: Move { not game.allows(move) }
+  } else {
+    not game.is_night or game.allows(:dawn)
+  }
+}
+
 // Returns false, and does nothing, if the move isn't allowed.
 pub fn Game.play(edit self, move: Move) -> Bool {
   claim result == old @allows(move)

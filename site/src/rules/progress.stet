@@ -57,6 +57,13 @@ spec fn keeps_honors(before: Progress, after: Progress) -> Bool {
     }
 }
 
+// Nothing has been lost, and nothing has been given that wasn't played for.
+spec fn has_same_honors(before: Progress, after: Progress) -> Bool {
+  after.tales_won == before.tales_won
+    and after.album == before.album
+    and identical(after.best_scores, before.best_scores)
+}
+
 pub fn Progress.switch_to(edit self, mode: Mode) {
   claim mode_of(@current.setup) == mode
 
@@ -71,7 +78,7 @@ pub fn Progress.switch_to(edit self, mode: Mode) {
     }
   }
 
-  claim keeps_honors(old self, self)
+  claim keeps_honors(old self, self) and has_same_honors(old self, self)
 
   if mode_of(@current.setup) == mode { return }
   waiting = @shelf.first_where(play => mode_of(play.setup) == mode)
@@ -88,7 +95,7 @@ pub fn Progress.start(edit self, setup: Setup) {
   }
 
   claim if is_tidy(old self) { is_tidy(self) }
-  claim keeps_honors(old self, self)
+  claim keeps_honors(old self, self) and has_same_honors(old self, self)
 
   @switch_to(mode_of(setup))
   @current = Play { setup }
@@ -105,6 +112,7 @@ pub fn Progress.make(edit self, move: Move) -> Bool {
 
   claim @current.setup == old @current.setup and @shelf == old @shelf
   claim keeps_honors(old self, self)
+  claim if (old self).current.game().after(move) is some(next) { is_credited(next, old self, self) }
 
   game = @current.make(move) else return false
   @honor(game)
@@ -115,27 +123,32 @@ spec fn makes(changes: [Change], hybrid: Hybrid) -> Bool {
   any change in changes { hybrid_of(change.to) == hybrid }
 }
 
+// The honors are those from before, and what this game has earned, and no others.
+spec fn is_credited(game: Game, before: Progress, after: Progress) -> Bool {
+  setup = before.current.setup
+  seen = game.turns.flat_map(turn => turn.changes)
+  (every tale: Tale {
+    after.tales_won.has(tale)
+      == (before.tales_won.has(tale) or (setup == :tale(tale) and tale.is_won(game)))
+  })
+    and (every hybrid: Hybrid {
+      after.album.has(hybrid) == (before.album.has(hybrid) or makes(seen, hybrid))
+    })
+    and every number: Int {
+      after.best_scores.get(number)
+        == if setup == :festival(number) and game.is_over() {
+          some(max(game.score(), before.best_scores.get(number) else 0))
+        } else {
+          before.best_scores.get(number)
+        }
+    }
+}
+
 // What has been earned stays earned, even after an Undo.
 fn Progress.honor(edit self, game: Game) {
-  claim every tale: Tale {
-    @tales_won.has(tale)
-      == (old @tales_won.has(tale) or (@current.setup == :tale(tale) and tale.is_won(game)))
-  }
+  claim is_credited(game, old self, self)
 
   spec seen = game.turns.flat_map(turn => turn.changes)
-  claim every hybrid: Hybrid {
-    @album.has(hybrid) == (old @album.has(hybrid) or makes(seen, hybrid))
-  }
-
-  claim every number: Int {
-    @best_scores.get(number)
-      == if @current.setup == :festival(number) and game.is_over() {
-        some(max(game.score(), old @best_scores.get(number) else 0))
-      } else {
-        old @best_scores.get(number)
-      }
-  }
-
   for at, change in game.turns.flat_map(turn => turn.changes) {
     invariant every hybrid: Hybrid {
       @album.has(hybrid) == (old @album.has(hybrid) or makes(seen[..at], hybrid))
