@@ -1,7 +1,7 @@
 // Tells what the tile in hand would do, or else what the latest turn did.
 import ./art/portrait { Portrait }
 import ./forecast
-import ./rules/game { Turn, applause_for }
+import ./rules/game { Turn }
 import ./rules/grid
 import ./rules/ripple { Change }
 import ./session
@@ -23,7 +23,7 @@ pub view Chronicle() {
 }
 
 view Account(turn: Turn, changes: [Change], tense: Tense) {
-  applause = applause_for(changes)
+  applause = turn.applause_for(changes)
 
   <h3>
     "{words.tile_name(turn.tile)} at {grid.name_of(turn.spot)}"

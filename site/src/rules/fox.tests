@@ -19,6 +19,6 @@ test "the fox finishes the festival in any valley" (number: Int) {
   expect game.is_over() and game.nights.size == 5
 }
 
-test "the fox's score stays the one that players have been trying to beat" {
-  expect play_out(valley.festival(1)).score() == 392
+test "the fox's scores stay the ones that players are trying to beat" {
+  expect [1, 2, 7].map(number => play_out(valley.festival(number)).score()) == [392, 383, 477]
 }

@@ -8,12 +8,32 @@ import ./village { Village, is_turn, just_placed }
 
 pub type Move = place(Tile, Spot) | dusk | dawn
 
-pub data Turn { tile: Tile, spot: Spot, changes: List<Change>, joy_gained: Int }
+pub data Turn {
+  tile: Tile,
+  spot: Spot,
+  changes: List<Change>,
+  // Those of the changes that would have happened anyway. The rest are the tile's own.
+  anyway: List<Change>,
+  joy_gained: Int,
+}
 
 pub const applause_per_change = 5
 
-// The villagers love a show, so they clap for each change in a ripple after the first.
-pub fn applause_for(changes: [Change]) -> Int { max(0, changes.size - 1) * applause_per_change }
+// The villagers love a show, so they clap for each of the tile's own changes after the first. This
+// is for the changes that they've seen, which may be only the first few of the turn.
+pub fn Turn.applause_for(self, seen: [Change]) -> Int {
+  max(0, seen.count(change => not @anyway.has(change)) - 1) * applause_per_change
+}
+
+// Whether this tanuki would have taken this same shape, had the plot been left empty.
+spec fn happens_anyway(before: Land, spot: Spot, change: Change) -> Bool {
+  ripple.without_tile(before, spot)[change.spot].piece == Piece.tanuki(change.to)
+}
+
+spec fn applause_due(turn: Turn) -> Int {
+  own = turn.changes.count(change => not turn.anyway.has(change))
+  if own > 1 { 5 * (own - 1) } else { 0 }
+}
 
 // An endless supply never runs out, so the player says when night falls.
 pub type Supply = carts(List<List<Tile>>) | endless
@@ -51,14 +71,12 @@ fn delivery(supply: Supply, day: Size) -> List<Tile> {
 
 pub fn Game.joy(self) -> Int { total_joy(@village.land) }
 
-pub fn Game.applause(self) -> Int { @turns.sum(turn => applause_for(turn.changes)) }
+pub fn Game.applause(self) -> Int { @turns.sum(turn => turn.applause_for(turn.changes)) }
 
 pub fn Game.longest_ripple(self) -> Int { @turns.map(turn => turn.changes.size).max() else 0 }
 
 pub fn Game.score(self) -> Int {
-  claim result
-    == @nights.sum()
-      + @turns.sum(turn => if turn.changes.size > 1 { 5 * (turn.changes.size - 1) } else { 0 })
+  claim result == @nights.sum() + @turns.sum(turn => applause_due(turn))
 
   @nights.sum() + @applause()
 }
@@ -135,6 +153,14 @@ pub fn Game.play(edit self, move: Move) -> Bool {
 
   claim if move is :dusk | :dawn { @turns == old @turns }
 
+  // Just the changes that would have happened anyway are marked, and a new tanuki's never is.
+  claim if result and move is :place(_, spot) and @turns.last() is some(turn) {
+    every change in turn.changes {
+      turn.anyway.has(change) == happens_anyway(old @village.land, spot, change)
+        and not (change.spot == spot and turn.anyway.has(change))
+    }
+  }
+
   // A cart's tile is used once, and no other is lost with it. Each dawn brings the next cart.
   claim @supply == old @supply
   claim if result {
@@ -178,8 +204,11 @@ pub fn Game.play(edit self, move: Move) -> Bool {
 
 fn Game.place(edit self, tile: Tile, spot: Spot) {
   joy_before = @joy()
+  imagined = ripple.without_tile(@village.land, spot)
   changes = @village.place(tile, spot) catch _ { panic("the plot was checked") }
-  @turns.push(Turn { tile, spot, changes, joy_gained: total_joy(@village.land) - joy_before })
+  anyway = changes.filter(change => imagined[change.spot].piece == Piece.tanuki(change.to))
+  joy_gained = total_joy(@village.land) - joy_before
+  @turns.push(Turn { tile, spot, changes, anyway, joy_gained })
   if @supply is :carts(_) and @hand.find(tile) is some(at) { _ = @hand.remove(at) }
 }
 

@@ -132,3 +132,13 @@ pub fn spread(edit land: Land, origin: Spot) -> List<Change> {
 
   changes
 }
+
+// The land after a turn in which no tile is placed, though the tanuki go in that turn's order.
+pub fn without_tile(before: Land, origin: Spot) -> Land {
+  claim every spot: Spot { only_shifted(before[spot], result[spot]) }
+  claim all_listened(origin, before, result)
+
+  var land: Land = copy before
+  _ = spread(edit land, origin)
+  land
+}

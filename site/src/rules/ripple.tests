@@ -139,6 +139,8 @@ fn compare_game(take game: Game, moves: [Move]) {
     expect game.play(move)
     if move is :place(tile, spot) {
       at = cells.find_where(cell => cell.spot == spot) else panic("a tile went in the sky")
+      var left_empty = copy cells
+      imagined = model_turn(edit left_empty, at)
       match tile {
         :building(form) => cells[at].forms = [form]
         :tanuki => cells[at].is_tanuki = true
@@ -148,7 +150,10 @@ fn compare_game(take game: Game, moves: [Move]) {
       turn = game.turns.last() else panic("the turn wasn't recorded")
       expect turn.changes.map(change => (Int(change.spot), change.to)) == changes
       expect turn.joy_gained == model_joy(cells) - joy_before
-      if changes.size > 1 { score += 5 * (changes.size - 1) }
+      expect turn.anyway.map(change => (Int(change.spot), change.to))
+        == changes.filter(change => imagined.has(change))
+      own = changes.count(change => not imagined.has(change))
+      if own > 1 { score += 5 * (own - 1) }
     }
 
     if game.is_night { score += model_joy(cells) }

@@ -54,9 +54,10 @@ test "a saved tale is replayed as it was won" {
     """
 }
 
-test "a saved festival is replayed with the village and the score that it had" {
+test "a saved festival is replayed with the village that it had, and its applause counted again" {
   game = replay(load(three_games).shelf[1])
-  expect game.is_over() and game.nights == [9, 23, 47, 71, 116] and game.score() == 366
+  expect game.is_over() and game.nights == [9, 23, 47, 71, 116]
+  expect game.applause() == 75 and game.score() == 341
   expect game.turns.map(turn => turn.changes.size)
     == [0, 0, 0, 1, 1, 0, 1, 1, 2, 0, 3, 0, 1, 0, 2, 1, 1, 2, 4, 8, 4, 2, 1, 0, 2]
   expect picture_of(game.village.land) == """
