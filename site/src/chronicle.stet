@@ -36,7 +36,13 @@ view Account(turn: Turn, changes: [Change], tense: Tense) {
   if turn.changes.is_empty() { <p>{tense.no_change}</p> }
   <ol class="pictured">
     for i, change in changes key i {
-      <li><Portrait piece={:tanuki(change.to)}/>{words.change_told(change, tense)}</li>
+      <li>
+        <Portrait piece={:tanuki(change.to)}/>
+        <span>
+          {words.change_told(change, tense)}
+          if session.is_marked(turn, change) { " " <em class="anyway">{tense.anyway}</em> }
+        </span>
+      </li>
     }
   </ol>
 }

@@ -37,7 +37,9 @@ pub view Marks() {
 
   for i, change in coming.changes key i {
     if coming.changes.size > 1 or change.spot != coming.spot {
-      <g transform={move_to(change.spot)}><Number number={i + 1}/></g>
+      <g transform={move_to(change.spot)}>
+        <Number number={i + 1} is_marked={session.is_marked(coming, change)}/>
+      </g>
     }
   }
   <g

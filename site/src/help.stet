@@ -22,7 +22,10 @@ pub view Help(on.close) {
         "It does each job badly, for {Service.badly.joy} joy, and is too muddled to wish for anything."
       </Rule>
       <Rule piece={:tanuki([])} title="Changes ripple outward.">
-        "After each tile, every tanuki may change once, nearest first. Those equally near go in reading order. At the festival, each change after the first earns {applause_per_change} applause."
+        "After each tile, every tanuki may change once, nearest first. Those equally near go in reading order."
+      </Rule>
+      <Rule piece={:tanuki([:lantern])} title="Applause is for what your tile did.">
+        "At the festival, each of the tile's own changes after the first earns {applause_per_change} applause. If a tanuki would have changed to that same shape with the plot left empty, the change would have happened anyway. It's marked, and earns nothing."
       </Rule>
     </ul>
     <h3>"Who wants what"</h3>

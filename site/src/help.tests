@@ -39,3 +39,16 @@ test "the shortcuts do what the help says" {
   tab.press("escape")
   expect tab.count(role(:dialog)) == 0
 }
+
+test "the help gives the rule for applause" {
+  tab = open_festival()
+  tab.click("How to play")
+  expect tab.has_text(
+    css(".rules"),
+    "each of the tile's own changes after the first earns 5 applause",
+  )
+  expect tab.has_text(
+    css(".rules"),
+    "with the plot left empty, the change would have happened anyway",
+  )
+}

@@ -25,13 +25,15 @@ pub view Ripple(turn: Turn) {
   </g>
   if turn.changes.size > 1 and forecast.turn is none {
     for i, change in session.changes key i {
-      <g transform={move_to(change.spot)}><Number number={i + 1}/></g>
+      <g transform={move_to(change.spot)}>
+        <Number number={i + 1} is_marked={session.is_marked(turn, change)}/>
+      </g>
     }
   }
 }
 
-pub view Number(number: Int) {
-  <g class="order" transform="translate(-35 -6)">
+pub view Number(number: Int, is_marked: Bool) {
+  <g class="order" class.pale={is_marked} transform="translate(-35 -6)">
     <circle r="11"/>
     <text y="5">{number}</text>
   </g>

@@ -2,7 +2,7 @@
 import storage
 import widgets/toasts
 import ./music
-import ./rules/game { Move }
+import ./rules/game { Move, Turn }
 import ./rules/grid { Spot }
 import ./rules/land { Tile }
 import ./rules/play { Setup }
@@ -28,6 +28,11 @@ pub live is_rippling = show_ripple.running
 pub live changes = match @game.turns.last() {
   some(turn) => turn.changes[..max(0, turn.changes.size - @changes_to_come)]
   none => []
+}
+
+// What would have happened anyway only matters where there's applause.
+pub fn is_marked(turn: Turn, change: Change) -> Bool {
+  @mode == :festival and turn.anyway.has(change)
 }
 
 // The last turn of a day plays out before the sun goes down.

@@ -58,9 +58,9 @@ pub fn signed(number: Int) -> Text {
   if number < 0 { "−{-number}" } else { "+{number}" }
 }
 
-pub table Tense | become: Str    | get_stuck: Str       | no_change: Str {
-  did           | "became"       | "got stuck as"       | "No tanuki changed."
-  would         | "would become" | "would get stuck as" | "No tanuki would change."
+pub table Tense | become: Str    | get_stuck: Str       | no_change: Str            | anyway: Str {
+  did           | "became"       | "got stuck as"       | "No tanuki changed."      | "Would have happened anyway."
+  would         | "would become" | "would get stuck as" | "No tanuki would change." | "Would happen anyway."
 }
 
 pub fn change_told(change: Change, tense: Tense) -> Text {

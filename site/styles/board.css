@@ -25,6 +25,8 @@
 .gain { fill: #b8402a; stroke: var(--washi); stroke-width: 6; paint-order: stroke; font-size: 22px; }
 .order circle { fill: var(--sumi); stroke: var(--washi); }
 .order text { fill: var(--washi); font-size: 14px; }
+.order.pale circle { fill: var(--washi); stroke: var(--faded); }
+.order.pale text { fill: var(--faded); }
 .cursor { fill: #ffffff4d; stroke: #fff; stroke-width: 4; }
 
 .bubble { transform-origin: -18px 18px; transition: scale .15s; }

@@ -62,3 +62,4 @@
 
 .restart { display: flex; justify-content: center; gap: .5rem; margin-bottom: -.3rem; }
 .chronicle li { font-size: .85rem; line-height: 1.25; }
+.anyway { display: block; color: var(--faded); }
