@@ -8,7 +8,7 @@ import ./rules/valley
 import ./session
 import ./words
 
-live score = session.nights.sum() + session.game.applause()
+live score = session.nights.sum() + session.applause
 
 // She plays the whole festival to find this out, so it's only worked out when the valley changes.
 live fox_score = fox.play_out(valley.festival(@valley_number)).score()
@@ -38,7 +38,7 @@ pub view Story() {
     </ol>
     <dl class="figures">
       <div><dt>"Joy now"</dt><dd>{total_joy(session.land)}</dd></div>
-      <div><dt>"Applause"</dt><dd>{session.game.applause()}</dd></div>
+      <div><dt>"Applause"</dt><dd>{session.applause}</dd></div>
       <div><dt>"Score"</dt><dd>{@score}</dd></div>
     </dl>
     <Restart same={:festival(@valley_number)} another={@next_valley}/>

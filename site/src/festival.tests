@@ -36,6 +36,28 @@ test "at night the disguises drop for a dance, and at dawn they're back" {
   expect tab.texts(css(".tile")) == ["Tanuki ×3", "Footbridge", "House"]
 }
 
+test "applause and score rise as a ripple's changes are shown" {
+  tab = open_festival()
+  place(tab, "Tanuki", "B5")
+  place(tab, "Tanuki", "C6")
+  place(tab, "Tanuki", "D4")
+
+  // Each look comes halfway between two changes.
+  wait(225ms)
+  for applause in ["5", "5", "10", "15", "15"] {
+    expect figures(tab)[1..] == [applause, applause]
+    wait(450ms)
+  }
+
+  // Two of this ripple's three changes would have happened anyway, so nothing moves.
+  place(tab, "House", "D5")
+  wait(225ms)
+  for _ in 0..5 {
+    expect figures(tab)[1..] == ["15", "15"]
+    wait(450ms)
+  }
+}
+
 test "Undo at night takes back the night's joy with the last tile" {
   tab = open_festival()
   build_first_day(tab)

@@ -20,6 +20,7 @@ pub live game = @play.game()
 // A turn is worked out all at once, and then shown a change at a time.
 var changes_to_come: Size = 0
 pub live land = @game.land_before_last(@changes_to_come)
+pub live applause = @game.applause_before_last(@changes_to_come)
 pub live spots = grid.all_spots.filter(spot => @game.village.land[spot].ground != :sky)
 pub live is_settled = @changes_to_come == 0
 pub live is_rippling = show_ripple.running

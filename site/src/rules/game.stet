@@ -73,6 +73,16 @@ pub fn Game.joy(self) -> Int { total_joy(@village.land) }
 
 pub fn Game.applause(self) -> Int { @turns.sum(turn => turn.applause_for(turn.changes)) }
 
+// The applause partway through the latest turn, with its last few changes still to come.
+pub fn Game.applause_before_last(self, count: Size) -> Int {
+  // Nothing is shown that won't be paid, and in the end all of it is.
+  claim result <= @applause() and if count == 0 { result == @applause() }
+
+  turn = @turns.last() else return 0
+  seen = turn.changes[..max(0, turn.changes.size - count)]
+  @applause() - turn.applause_for(turn.changes) + turn.applause_for(seen)
+}
+
 pub fn Game.longest_ripple(self) -> Int { @turns.map(turn => turn.changes.size).max() else 0 }
 
 pub fn Game.score(self) -> Int {
