@@ -10,6 +10,14 @@ pub fn open_quietly() -> BrowserTab {
   tab
 }
 
+// Opens the page on what an earlier visit left in the browser.
+pub fn open_save(text: Str) -> BrowserTab {
+  tab = open_quietly()
+  tab.store(:local, "teakettle-village", text, is_heard: false)
+  tab.reload()
+  tab
+}
+
 // The first valley has a shrine at C5 and houses at B7 and G6. Its stream runs down columns E and
 // F.
 pub fn open_festival() -> BrowserTab {

@@ -60,6 +60,6 @@
 .chapters .won { background: #2f6b45; color: #fff; }
 .chapters [aria-current="true"] { box-shadow: 0 0 0 2px var(--washi), 0 0 0 4px var(--primary); }
 
-.restart { display: flex; justify-content: center; gap: .5rem; margin-bottom: -.3rem; }
+.restart { display: flex; flex-wrap: wrap; justify-content: center; margin: 0 -.6rem -.3rem; }
 .chronicle li { font-size: .85rem; line-height: 1.25; }
 .anyway { display: block; color: var(--faded); }

@@ -18,3 +18,11 @@ dialog.scroll { width: min(54rem, 100vw - 1.5rem); max-width: none; background: 
 :is(.rules, .wants) p { margin: 0; line-height: 1.35; }
 :is(.rules, .wants) b { display: block; }
 .scroll h3 { padding-top: .7rem; border-top: 1px solid var(--rule); }
+
+dialog.scroll:has(.chooser) { width: min(26rem, 100vw - 1.5rem); }
+.chooser { display: grid; grid-template-columns: minmax(0, 1fr) auto; gap: .5rem; }
+.chooser button { align-self: end; }
+.chooser p { grid-column: 1 / -1; }
+.bests { display: grid; gap: .4rem; padding: .5rem 0 0; list-style: none; }
+.bests li { margin: 0; }
+.bests button { justify-content: space-between; width: 100%; }

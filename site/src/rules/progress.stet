@@ -101,6 +101,15 @@ pub fn Progress.start(edit self, setup: Setup) {
   @current = Play { setup }
 }
 
+// Each valley that has a best score, and that score, in order of number.
+pub fn Progress.bests_in_order(self) -> List<(Int, Int)> {
+  claim result.size == @best_scores.size
+  claim every number, best in @best_scores { result.has((number, best)) }
+  claim every at in 1..result.size { result[at - 1].0 <= result[at].0 }
+
+  @best_scores.map((number, best) => (number, best)).sorted_by(((number, _)) => number)
+}
+
 // Returns false if the move isn't allowed.
 pub fn Progress.make(edit self, move: Move) -> Bool {
   claim result == (old self).current.game().allows(move)

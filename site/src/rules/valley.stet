@@ -57,6 +57,18 @@ fn fill_carts(edit rng: Rng) -> List<List<Tile>> {
   })
 }
 
+pub const last_to_choose = 999_999
+
+// The valley that a player has typed, or none if that isn't one to choose.
+pub fn read_number(typed: Str) -> Int? {
+  claim every number: Int {
+    (result == number) == (typed.trim().to_int() == number and 1 <= number <= 999_999)
+  }
+
+  number = try typed.trim().to_int()
+  if 1 <= number <= last_to_choose { number } else { none }
+}
+
 // A save can hold any number, so the last one leads back to the first.
 pub fn next_number(number: Int) -> Int { number.checked_add(1) else 1 }
 

@@ -21,3 +21,18 @@ test "a number always gives the same valley, and the next gives another" {
   expect festival(7) == festival(7)
   expect festival(7).village != festival(8).village
 }
+
+test read_number {
+  "1"                    => 1
+  " 42 "                 => 42
+  "999999"               => 999_999
+  "0"                    => none
+  "-7"                   => none
+  "1000000"              => none
+  "99999999999999999999" => none
+  "2.5"                  => none
+  "1e3"                  => none
+  "7 8"                  => none
+  "tea"                  => none
+  ""                     => none
+}

@@ -1,0 +1,88 @@
+import test_tabs { BrowserTab, css, role }
+import ./helpers { open_festival, open_save, piece_at, place }
+import ./rules/saves { three_games }
+
+with test_tabs
+
+const refusal = "A valley's number is a whole number from 1 to 999999."
+
+fn choose(tab: BrowserTab, typed: Str) {
+  tab.click("Choose a valley")
+  tab.type("Valley number", typed)
+  tab.click("Open")
+}
+
+fn saved(tab: BrowserTab) -> Text? { tab.stored(:local, "teakettle-village") }
+
+test "a valley is opened by its number, and an earlier one from the list of best scores" {
+  tab = open_save(three_games)
+  tab.click("Festival")
+  choose(tab, "7")
+  expect tab.is_visible("Valley 7") and tab.is_visible("Day 1 of 5")
+  expect tab.count(role(:dialog)) == 0 and tab.texts(css(".fox-score")) == ["477"]
+
+  place(tab, "Tanuki", "D4")
+  before = saved(tab)
+  choose(tab, "7")
+  expect saved(tab) == before and tab.count(css("dialog")) == 0
+  for typed in ["0", "1000000", "2.5", "tea", ""] {
+    choose(tab, typed)
+    expect tab.texts(css("dialog [role=alert]")) == [refusal] and saved(tab) == before
+    tab.click("Close")
+  }
+
+  tab.click("Choose a valley")
+  tab.click("Valley 12 best 366")
+  expect tab.is_visible("Leave this village?")
+  tab.click("Stay")
+  expect saved(tab) == before and piece_at(tab, "D4").starts_with("Tanuki")
+
+  tab.click("Choose a valley")
+  tab.click("Valley 12 best 366")
+  tab.click("Leave it")
+  expect tab.is_visible("Valley 12 · your best is 366") and tab.is_visible("Day 1 of 5")
+  expect tab.is_disabled("Undo") and tab.is_visible("Album 13/15")
+}
+
+test "choosing the valley that's open leaves even a finished festival as it is" {
+  tab = open_save(three_games)
+  tab.click("Festival")
+  before = saved(tab)
+  tab.click("Choose a valley")
+  tab.click("Valley 12 best 366")
+  expect saved(tab) == before and tab.is_visible("Night 5 of 5")
+}
+
+test "best scores are listed in order of number, even one from past the last to choose" {
+  tab = open_save(`{"best_scores":[[12,366],[1000000,5],[100,900],[2,401]]}`)
+  tab.click("Festival")
+  tab.click("Choose a valley")
+  expect tab.texts(css(".bests li"))
+    == ["Valley 2 best 401", "Valley 12 best 366", "Valley 100 best 900", "Valley 1000000 best 5"]
+  tab.click("Valley 1000000 best 5")
+  expect tab.is_visible("Valley 1000000 · your best is 5")
+}
+
+test "with no best scores the list says so, and Enter opens what's typed after a refusal" {
+  tab = open_festival()
+  choose(tab, "tea")
+  expect tab.is_visible("Finish a festival, and its valley will be listed here.")
+  tab.type("Valley number", "999999")
+  expect not tab.is_visible(refusal)
+  tab.press_in("Valley number", "enter")
+  expect tab.is_visible("Valley 999999")
+}
+
+test "free build takes a number too, asks about its village, and lists no scores" {
+  tab = open_save(three_games)
+  tab.click("Choose a valley")
+  expect tab.count(css(".bests")) == 0
+  tab.click("Close")
+  choose(tab, "12")
+  tab.click("Leave it")
+  expect tab.is_visible("Valley 12") and tab.texts(css(".story h2")) == ["Free build"]
+  choose(tab, "3")
+  expect tab.is_visible("Valley 3")
+  tab.click("Festival")
+  expect tab.is_visible("Night 5 of 5")
+}
