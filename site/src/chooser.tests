@@ -86,3 +86,21 @@ test "free build takes a number too, asks about its village, and lists no scores
   tab.click("Festival")
   expect tab.is_visible("Night 5 of 5")
 }
+
+test "a double click on a best score doesn't place a tile on the map behind it" {
+  tab = open_save(`{"current":{"setup":{"festival":1}},"best_scores":[[2,401]]}`)
+  tab.click("Choose a valley")
+  expect tab.bounding_box("Valley 2 best 401").overlaps(tab.bounding_box(css(".board")))
+  tab.double_click("Valley 2 best 401")
+  expect tab.is_visible("Valley 2 · your best is 401") and tab.is_disabled("Undo")
+}
+
+test "a choice can't give up a village from another tab that this one hasn't heard of yet" {
+  tab = open_festival()
+  built = `{"current":{"setup":{"festival":1},"moves":[{"place":["tanuki",26]}]}}`
+  tab.click("Choose a valley")
+  tab.type("Valley number", "7")
+  tab.store(:local, "teakettle-village", built, is_heard: false)
+  tab.click("Open")
+  expect tab.is_visible("Valley 1") and piece_at(tab, "C4") == "Tanuki as a house"
+}

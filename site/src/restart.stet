@@ -20,13 +20,16 @@ pub view Restart(same: Setup, another: Setup) {
     <button class="ghost small" on.click={begin(another)}>"Another valley"</button>
     <button class="ghost small" on.click={@is_choosing = true}>"Choose a valley"</button>
   </div>
-  if @is_choosing { <Chooser on.choose={choose(value)} on.close={@is_choosing = false}/> }
+  if @is_choosing {
+    <Chooser on.choose={choose(value)} on.close={@is_choosing = false}/>
+  }
 }
 
 action begin(setup: Setup) {
   skip if running
 
-  if session.play.can_undo() and not session.game.is_over() {
+  seen = copy session.play
+  if seen.can_undo() and not session.game.is_over() {
     is_sure = await dialog.confirm(
       "Leave this village?",
       detail: "What you've built here won't be kept.",
@@ -37,7 +40,7 @@ action begin(setup: Setup) {
     if not is_sure { return }
   }
 
-  session.start(setup)
+  session.start_instead_of(seen, setup)
 }
 
 // The question is about the village as it was, so it's withdrawn if another tab changes that.

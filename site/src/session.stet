@@ -5,7 +5,7 @@ import ./music
 import ./rules/game { Move, Turn }
 import ./rules/grid { Spot }
 import ./rules/land { Tile }
-import ./rules/play { Setup }
+import ./rules/play { Play, Setup }
 import ./rules/progress { Mode, Progress, mode_of }
 import ./rules/ripple { Change }
 import ./words
@@ -126,4 +126,10 @@ pub fn start(next: Setup) {
   end_ripple()
   @chosen = none
   @saved.change(it => it.start(next))
+}
+
+pub fn start_instead_of(seen: Play, next: Setup) {
+  end_ripple()
+  @chosen = none
+  @saved.change(it => it.start_instead_of(seen, next))
 }

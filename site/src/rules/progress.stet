@@ -101,6 +101,28 @@ pub fn Progress.start(edit self, setup: Setup) {
   @current = Play { setup }
 }
 
+// Begins a new game in place of the one that the player saw. Does nothing if that's no longer the
+// open game, since another tab may have built a village that nobody has been asked about.
+pub fn Progress.start_instead_of(edit self, seen: Play, setup: Setup) {
+  claim if old @current == seen {
+    @current.setup == setup and @current.moves.is_empty()
+  } else {
+    identical(self, old self)
+  }
+
+  // It costs no village but the one that was seen, and nothing that has been earned.
+  claim if is_tidy(old self) and mode_of(setup) == mode_of(seen.setup) {
+    every play in old @shelf + [old @current] {
+      play == seen or play == @current or @shelf.has(play)
+    }
+  }
+
+  claim if is_tidy(old self) { is_tidy(self) }
+  claim has_same_honors(old self, self)
+
+  if @current == seen { @start(setup) }
+}
+
 // Each valley that has a best score, and that score, in order of number.
 pub fn Progress.bests_in_order(self) -> List<(Int, Int)> {
   claim result.size == @best_scores.size
