@@ -1,4 +1,5 @@
 // Days and nights. Each morning a cart brings some tiles, and night falls once they're placed.
+import json { Json }
 import ./forms { Form }
 import ./grid { Spot }
 import ./land { Land, Piece, Tile, suits }
@@ -7,6 +8,7 @@ import ./ripple { Change }
 import ./village { Village, is_turn, just_placed }
 
 pub type Move = place(Tile, Spot) | dusk | dawn
+pub Move is Json
 
 pub data Turn {
   tile: Tile,

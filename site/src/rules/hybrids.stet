@@ -1,4 +1,5 @@
 // Every way for a tanuki to be stuck between two forms, as the villagers know it.
+import json { Json }
 import ./forms { Form, Shape }
 
 pub table Hybrid | first: Form | second: Form | title: Str         | remark: Str {
@@ -18,6 +19,8 @@ pub table Hybrid | first: Form | second: Form | title: Str         | remark: Str
   bridge_shrine  | :bridge     | :shrine      | "Leap of Faith"    | "Pray first."
   lantern_shrine | :lantern    | :shrine      | "Dim Spirit"       | "It offers very slight enlightenment."
 }
+
+pub Hybrid is Json
 
 pub fn Hybrid.shape(self) -> Shape { [@first, @second] }
 

@@ -1,4 +1,5 @@
 // A game is kept as its start and a list of moves, which is small to save and easy to take back.
+import json { Json }
 import ./game { Game, Move }
 import ./grid { Spot }
 import ./land { Tile }
@@ -6,6 +7,7 @@ import ./tales { Tale }
 import ./valley
 
 pub type Setup = tale(Tale) | festival(Int) | sandbox(Int)
+pub Setup is Json
 
 pub data Play { setup: Setup, moves: List<Move> = [] }
 

@@ -1,4 +1,5 @@
 // The tales are small puzzles, each one day long, that teach the rules one at a time.
+import json { Json }
 import ./forms { Shape }
 import ./game { Game }
 import ./grid
@@ -10,6 +11,7 @@ pub type Goal = joy(Int) | hybrid(Shape) | ripple(Int)
 pub data Puzzle { title: Text, story: Text, hint: Text, goal: Goal, tiles: List<Tile>, map: Text }
 
 pub type Tale = tea | halves | vote | real_thing | relay | muddle | uproar | feast
+pub Tale is Json
 
 pub fn Tale.number(self) -> Int { Int(self) + 1 }
 
