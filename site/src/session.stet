@@ -8,14 +8,29 @@ import ./rules/land { Tile }
 import ./rules/play { Play, Setup }
 import ./rules/progress { Mode, Progress, mode_of }
 import ./rules/ripple { Change }
+import ./rules/salvage { read_save }
 import ./words
 
-live saved = storage.slot("teakettle-village", Progress {}, on.outside_change: end_ripple())
+const save_key = "teakettle-village"
+
+live saved =
+  storage.slot(save_key, Progress {}, from_text: read_save, on.outside_change: end_ripple())
+
 pub live progress = @saved.value
 pub live play = @progress.current
 pub live setup = @play.setup
 pub live mode = mode_of(@setup)
 pub live game = @play.game()
+
+// This reads the same text strictly, just to notice when `saved` has had to leave something out.
+live strictly_read = storage.slot(save_key, Progress {})
+
+task report_damage {
+  run while @strictly_read.is_unreadable
+
+  _ = Storage.set(:local, "{save_key}.unread", Storage.get(:local, save_key) else return)
+  toasts.show(words.damage_told(not @saved.is_unreadable), kind: :warning, duration: 0s)
+}
 
 // A turn is worked out all at once, and then shown a change at a time.
 var changes_to_come: Size = 0

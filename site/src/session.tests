@@ -1,5 +1,5 @@
-import test_tabs { css, open_tab, wait }
-import ./helpers { open_quietly, open_festival, piece_at, place }
+import test_tabs { BrowserTab, css, open_tab, wait }
+import ./helpers { open_quietly, open_festival, open_save, piece_at, place }
 import ./rules/saves { three_games }
 
 with test_tabs
@@ -80,6 +80,81 @@ test "a damaged save starts again from the first tale" {
   tab.store(:local, "teakettle-village", `{"current":{"setup":{"tale":"lost"}}}`)
   tab.reload()
   expect tab.is_visible("Tea for Two")
+}
+
+const some_lost = "Some of your save couldn't be read, but the rest has been kept."
+const all_lost = "Your save couldn't be read."
+
+const partly_sound = `{"current":{"setup":{"festival":3},"moves":[{"place":["tanuki",26]},{"place":["tanuki",99]},{"place":["tanuki",27]}]},"tales_won":["tea","nonsense","halves"],"best_scores":[[1,400]]}`
+
+fn warnings(tab: BrowserTab) -> List<Text> {
+  tab.texts(css(".toast[data-kind=warning]")).map(text => text.replace(" ×", ""))
+}
+
+fn set_aside(tab: BrowserTab) -> Text? { tab.stored(:local, "teakettle-village.unread") }
+
+test "what can be read of a damaged save is kept, and the player is told until it's saved again" {
+  tab = open_save(partly_sound)
+  expect tab.is_visible("Valley 3") and warnings(tab) == [some_lost]
+  expect piece_at(tab, "C4").starts_with("Tanuki") and not piece_at(tab, "D4").starts_with("Tanuki")
+
+  place(tab, "Tanuki", "D3")
+  tab.reload()
+  expect warnings(tab).is_empty() and set_aside(tab) == partly_sound
+  expect ["C4", "D3", "D4"].map(name => piece_at(tab, name).starts_with("Tanuki"))
+    == [true, true, false]
+  tab.click("Choose a valley")
+  expect tab.texts(css(".bests li")) == ["Valley 1 best 400"]
+  tab.click("Close")
+  tab.click("Tales")
+  expect tab.texts(css(".chapters .won")) == ["1", "2"]
+}
+
+test "a save with nothing to keep opens the first tale, says so, and is put aside" {
+  tab = open_save(`{"current":`)
+  expect tab.is_visible("Tea for Two") and warnings(tab) == [all_lost]
+  tab.click("Festival")
+  expect set_aside(tab) == `{"current":`
+}
+
+test "if the open game can't be read, Tales is shown and the other games are still there" {
+  tab = open_save(three_games.replace(`"sandbox":5`, `"sandbox":"five"`))
+  expect tab.is_visible("Uproar") and tab.is_visible("Album 13/15") and warnings(tab) == [some_lost]
+  tab.click("Festival")
+  expect tab.texts(css(".figures dd")) == ["116", "75", "341"]
+}
+
+test "a sound save, or none, brings no message" {
+  tab = open_tab("/")
+  expect tab.count(css(".toast")) == 0
+  tab.store(:local, "teakettle-village", three_games)
+  tab.reload()
+  tab.click("Festival")
+  expect tab.count(css(".toast")) == 0 and set_aside(tab) is none
+}
+
+test "a save that's damaged while two tabs are open is kept in both, and neither loses a tile" {
+  first = open_festival()
+  second = open_tab("/")
+  first.store(:local, "teakettle-village", partly_sound)
+  wait(1s)
+  place(first, "Tanuki", "D3")
+  place(second, "Tanuki", "D4")
+  wait(3s)
+  for tab in [first, second] {
+    expect tab.is_visible("Valley 3")
+    expect warnings(tab) == [some_lost] and set_aside(tab) == partly_sound
+    expect ["C4", "D3", "D4"].all(name => piece_at(tab, name).starts_with("Tanuki"))
+  }
+}
+
+test "a damaged save is played on when storage is full, and isn't lost" {
+  tab = open_save(partly_sound)
+  tab.set_storage_full(true)
+  place(tab, "Tanuki", "D3")
+  place(tab, "Tanuki", "D4")
+  expect ["C4", "D3", "D4"].all(name => piece_at(tab, name).starts_with("Tanuki"))
+  expect tab.stored(:local, "teakettle-village") == partly_sound
 }
 
 test "a save with the last possible valley number opens, and leads back to the first" {

@@ -54,6 +54,11 @@ pub table refusal(tile: Tile, ground: Ground) -> Str {
   _                  | _      => "Only a footbridge or a tanuki can go on the stream."
 }
 
+pub table damage_told(is_any_kept: Bool) -> Str {
+  true  => "Some of your save couldn't be read, but the rest has been kept."
+  false => "Your save couldn't be read."
+}
+
 pub fn signed(number: Int) -> Text {
   if number < 0 { "−{-number}" } else { "+{number}" }
 }

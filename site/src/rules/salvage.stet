@@ -6,8 +6,15 @@ import ./play { Play, Setup }
 import ./progress { Progress, mode_of }
 import ./tales { Tale }
 
+pub fn read_save(text: Str) -> Progress? {
+  // A sound save is read just as it always was.
+  claim if json.try_decode<Progress>(text) is some(sound) { result == sound }
+
+  if json.try_decode<Progress>(text) is some(sound) { sound } else { salvage(text) }
+}
+
 // Returns none if there isn't a game, a win, a best score or a hybrid to keep.
-pub fn salvage(text: Str) -> Progress? {
+fn salvage(text: Str) -> Progress? {
   open = read_play(part(text, "current").root())
   shelf = items_of(part(text, "shelf").root()).filter_map(read_play)
   var kept = Progress {
