@@ -36,6 +36,7 @@ pub view Board() {
     if session.is_night {
       <Fireflies spots={session.spots}/>
     } else {
+      for spot in session.spots { <PlotName spot={spot}/> }
       for spot in session.spots { <Bubble spot={spot}/> }
     }
     if session.is_rippling and session.game.turns.last() is some(turn) {
@@ -66,6 +67,13 @@ view PlotButton(spot: Spot) {
     on.blur={pointer.blur(spot)}
     on.keydown={pointer.key_down(event, spot)}
   />
+}
+
+// It's drawn over the pieces, since the plots that the journal names are the ones with a piece.
+view PlotName(spot: Spot) {
+  <text class="plot-name" x={x_of(spot) - 34} y={y_of(spot) + 19} aria-hidden="true">
+    {grid.name_of(spot)}
+  </text>
 }
 
 view Occupant(spot: Spot) {

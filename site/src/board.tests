@@ -98,3 +98,21 @@ test "plots are drawn touching exactly when they're neighbors" {
     }
   }
 }
+
+test "by day each plot shows its name, and at night none does" {
+  tab = open_quietly()
+  for mode in ["Tales", "Free build"] {
+    tab.click(mode)
+    names = tab.texts(css(".plot-name"))
+    expect names.size == tab.count(css(".plot"))
+    for i, box in tab.bounding_boxes(css(".plot-name")) {
+      (x, y) = (box.x + box.width / 2.0, box.y + box.height / 2.0)
+      around = tab.bounding_box(plot(names[i]))
+      expect around.x < x < around.x + around.width
+      expect around.y + around.height * 0.25 < y < around.y + around.height * 0.75
+    }
+  }
+
+  tab.click("Call the night")
+  expect tab.count(css(".plot-name")) == 0
+}

@@ -19,6 +19,7 @@
 .plot.open { cursor: pointer; }
 
 .board text { font-weight: 800; text-anchor: middle; }
+.board .plot-name { fill: #43502f; stroke: #dfebc0; stroke-width: 3; paint-order: stroke; opacity: .8; font-size: 13px; font-weight: 600; }
 .smoke, .ring { opacity: 0; }
 .smoke circle { fill: #fffdf6; stroke: none; }
 .ring { fill: none; stroke: #fff; stroke-width: 7; }
