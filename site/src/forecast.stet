@@ -42,12 +42,12 @@ pub view Marks() {
       </g>
     }
   }
-  <g
-    class="promise"
-    class.loss={coming.joy_gained < 0}
-    transform="{move_to(coming.spot)} translate(0 34)"
-  >
-    <rect x="-33" y="-11" width="66" height="22" rx="11"/>
-    <text y="4.5">"{words.signed(coming.joy_gained)} joy"</text>
+
+  // This is the gap between two rows of bubbles, and it's clear of a finger on the plot.
+  <g transform="{move_to(coming.spot)} translate(0 -77)">
+    <g class="promise" class.loss={coming.joy_gained < 0}>
+      <rect x="-32" width="64" height="21" rx="10.5"/>
+      <text y="15.5" font-size="16">"{words.signed(coming.joy_gained)} joy"</text>
+    </g>
   </g>
 }

@@ -1,5 +1,5 @@
-import test_tabs { css, wait }
-import ./helpers { open_festival, piece_at, place, plot }
+import test_tabs { BrowserTab, css, wait }
+import ./helpers { open_festival, open_quietly, piece_at, place, plot }
 
 with test_tabs
 
@@ -39,4 +39,39 @@ test "nothing is foretold until the last ripple has been shown" {
   expect tab.count(css(".promise")) == 0
   wait(500ms)
   expect tab.count(css(".promise")) == 1
+}
+
+test "the joy label covers no bubble, however many are around it" {
+  tab = open_quietly()
+  tab.click("Free build")
+  for name in ["B3", "C3", "B4", "D4", "B5", "C5"] { place(tab, "House", name) }
+  for (width, height) in [(1280, 800), (375, 667), (844, 390)] {
+    tab.resize(width, height)
+    for (tile, votes) in [("Tanuki", 6), ("Lantern", 0)] {
+      tab.click(tile)
+      tab.hover(plot("C4"))
+      wait(2s)
+      expect tab.count(css(".bubble")) == 6 and tab.count(css(".vote")) == votes
+      label = tab.bounding_box(css(".promise"))
+      expect not tab.bounding_boxes(css(".bubble")).any(bubble => bubble.overlaps(label))
+    }
+  }
+}
+
+fn units(tab: BrowserTab, part: Str, name: Str) -> F64 {
+  tab.attribute(css(part), name)?.to_float() else panic("it's a number")
+}
+
+test "on a phone the joy label's text is at least 11 pixels, and stays on the screen" {
+  tab = open_festival()
+  tab.resize(375, 667)
+  for name in ["A4", "H4", "B1"] {
+    tab.hover(plot(name))
+    label = tab.bounding_box(css(".promise rect"))
+    expect label.x >= 0.0 and label.x + label.width <= 375.0
+
+    // The text is scaled with the shape behind it.
+    scale = label.width / units(tab, ".promise rect", "width")
+    expect units(tab, ".promise text", "font-size") * scale >= 11.0
+  }
 }

@@ -33,7 +33,7 @@ pub view Ripple(turn: Turn) {
 }
 
 pub view Number(number: Int, is_marked: Bool) {
-  <g class="order" class.pale={is_marked} transform="translate(-35 -6)">
+  <g class="order" class.pale={is_marked} transform="translate(-30 -19)">
     <circle r="11"/>
     <text y="5">{number}</text>
   </g>

@@ -37,7 +37,9 @@
 
 .outgoing { opacity: 0; }
 .ghost-piece { opacity: .78; }
+/* When it's enlarged, it grows away from the bubbles above it and to its left. */
+.promise { transform-origin: -15.5px 0; }
 .promise rect { fill: #2f6b45; stroke: var(--washi); }
 .promise.loss rect { fill: #a32f2f; }
-.promise text { fill: #fff; font-size: 13px; }
+.promise text { fill: #fff; }
 .plot:focus-visible { stroke: var(--primary); stroke-width: 8; }

@@ -58,6 +58,7 @@
   .page .tray { order: 1; flex-wrap: wrap; gap: .5rem; min-height: 6rem; }
   .page .bubble { scale: 1.2; }
   .page .board .plot-name { font-size: 18px; }
+  .page .promise { scale: 1.6; }
   .page .hand { gap: .3rem; }
   .page .hand:has(> :nth-child(5)) { flex-wrap: wrap; row-gap: .7rem; }
   .page .tile { width: 4.6rem; flex-basis: 4.6rem; padding: .3rem 0; font-size: .68rem; }
