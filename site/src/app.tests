@@ -13,6 +13,31 @@ test "every way to play fits a phone" {
   }
 }
 
+fn expect_on_screen(tab: BrowserTab, parts: Str, width: F64, height: F64) {
+  boxes = tab.bounding_boxes(css(parts))
+  expect not boxes.is_empty()
+  for box in boxes {
+    expect box.x >= 0.0 and box.x + box.width <= width
+    expect box.y >= 0.0 and box.y + box.height <= height
+  }
+}
+
+test "on a phone that's on its side, the whole map, the hand and Undo fit without scrolling" {
+  tab = open_festival()
+  tab.resize(844, 390)
+  for mode in ["Tales", "Festival", "Free build"] {
+    tab.click(mode)
+    for parts in [".page", ".plot", ".tile", ".tray > button"] {
+      expect_on_screen(tab, parts, 844.0, 390.0)
+    }
+
+    expect not tab.bounding_box(css(".board")).overlaps(tab.bounding_box(css(".tray")))
+  }
+
+  tab.click("Call the night")
+  expect_on_screen(tab, ".plot, .banner, .tray > button", 844.0, 390.0)
+}
+
 test "a tile goes from the hand to the map, and Undo brings it back" {
   tab = open_festival()
   expect tab.texts(css(".tile")) == ["Tanuki ×3", "Kettle", "House"] and tab.is_disabled("Undo")

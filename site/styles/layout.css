@@ -36,26 +36,17 @@
 .tools { display: flex; gap: .4rem; margin-left: auto; }
 .round { flex: none; border: 0; border-radius: 2rem; background: var(--washi); box-shadow: var(--lift); color: var(--sumi); }
 
-/* On a narrow screen the notes go around the map, and the page scrolls. */
-@media (max-width: 860px) {
-  .page { height: auto; min-height: 100dvh; }
+/* On a phone, either way up, the controls shrink and the map's small marks grow. */
+@media (max-width: 860px), (max-height: 500px) {
   .masthead { justify-content: space-between; gap: .4rem; padding: .6rem .75rem; }
   .masthead h1 { font-size: 1.25rem; }
-  .masthead [role="tablist"] { order: 1; flex: 1 0 100%; }
-  .masthead [role="tab"] { flex: 1; justify-content: center; }
 
   .tools { gap: .25rem; }
   .tools .round { width: 2.2rem; min-height: 2.2rem; padding: 0; }
   .tools span { display: none; }
   .toasts { --toasts-inset: .5rem .5rem auto auto; }
 
-  .game { display: flex; flex-direction: column; gap: .6rem; padding: 0 .75rem 1rem; }
-  .page .journal { display: contents; }
-  .journal > * { z-index: 1; order: 2; }
-  .journal > .tale { order: 0; }
-  .stage { order: 1; margin-inline: -.6rem; }
-  .page .board { max-height: 62dvh; }
-  .page .tray { order: 1; flex-wrap: wrap; gap: .5rem; min-height: 6rem; }
+  .page .tray { flex-wrap: wrap; gap: .5rem; }
   .page .bubble { scale: 1.2; }
   .page .board .plot-name { font-size: 18px; }
   .page .promise { scale: 1.6; }
@@ -64,4 +55,43 @@
   .page .tile { width: 4.6rem; flex-basis: 4.6rem; padding: .3rem 0; font-size: .68rem; }
   .page .tile .portrait { width: min(3rem, 100%); }
   .page .prompt { position: static; order: 1; font-size: .78rem; }
+}
+
+/* On a narrow screen the notes go around the map, and the page scrolls. */
+@media (max-width: 600px), (max-width: 860px) and (height > 500px) {
+  .page { height: auto; min-height: 100dvh; }
+  .masthead [role="tablist"] { order: 1; flex: 1 0 100%; }
+  .masthead [role="tab"] { flex: 1; justify-content: center; }
+
+  .game { display: flex; flex-direction: column; gap: .6rem; padding: 0 .75rem 1rem; }
+  .page .journal { display: contents; }
+  .journal > * { z-index: 1; order: 2; }
+  .journal > .tale { order: 0; }
+  .stage { order: 1; margin-inline: -.6rem; }
+  .page .board { max-height: 62dvh; }
+  .page .tray { order: 1; min-height: 6rem; }
+}
+
+/* On a phone that's on its side the map takes the whole height, and the hand goes under the notes. */
+@media (width > 600px) and (max-height: 500px) {
+  .page { min-height: 0; }
+  .masthead { gap: .4rem .75rem; padding-block: .3rem; }
+
+  .game {
+    grid-template: "stage journal" minmax(0, 1fr) "stage tray" auto / minmax(0, 1fr) min(22rem, 46%);
+    gap: .6rem .75rem;
+    padding: 0 .75rem .4rem;
+  }
+
+  .page .journal { margin: 0; padding: 0; border-radius: 14px; }
+  .page .note { padding: .6rem .8rem; font-size: .82rem; }
+  .page .tray { gap: .4rem .3rem; padding-top: .3rem; }
+  .page .note h2 { font-size: 1.1rem; }
+  .page .note.banner { flex-wrap: nowrap; }
+  .page .banner button { flex: none; }
+  .page .hand { display: contents; }
+  .page .tile { width: 4.2rem; flex-basis: 4.2rem; padding: .15rem 0; }
+  .page .tile[aria-pressed="true"] { translate: 0 -3px; }
+  .page .tile .portrait { width: 2.1rem; }
+  .page .prompt { padding: .15rem .6rem; font-size: .7rem; }
 }
