@@ -1,5 +1,5 @@
 // Keeps what can be read of a damaged save.
-import json { Json, Node, Tree }
+import json { Json }
 import ./game { Move }
 import ./hybrids { Hybrid }
 import ./play { Play, Setup }
@@ -15,14 +15,14 @@ pub fn read_save(text: Str) -> Progress? {
 
 // Returns none if there isn't a game, a win, a best score or a hybrid to keep.
 fn salvage(text: Str) -> Progress? {
-  open = read_play(part(text, "current").root())
-  shelf = items_of(part(text, "shelf").root()).filter_map(read_play)
+  open = read_play(part(text, "current"))
+  shelf = pieces(part(text, "shelf"), '[').filter_map(read_play)
   var kept = Progress {
-    tales_won: items_of(part(text, "tales_won").root()).filter_map(read<Tale>),
-    album: items_of(part(text, "album").root()).filter_map(read<Hybrid>),
+    tales_won: readable<Tale>(part(text, "tales_won")),
+    album: readable<Hybrid>(part(text, "album")),
   }
 
-  for (number, best) in items_of(part(text, "best_scores").root()).filter_map(read<(Int, Int)>) {
+  for (number, best) in readable<(Int, Int)>(part(text, "best_scores")) {
     kept.best_scores[number] = max(best, kept.best_scores.get(number) else best)
   }
 
@@ -49,29 +49,67 @@ fn arrange(open: Play?, take shelf: List<Play>) -> (Play, List<Play>) {
   (tale, shelf)
 }
 
-fn read_play(node: Node) -> Play? {
-  var play = Play { setup: try read<Setup>(node.at("setup")) }
-  for move in items_of(node.at("moves")) { play.moves.push(read<Move>(move) else break) }
+fn read_play(text: Str) -> Play? {
+  members = pieces(text, '{')
+  var play = Play { setup: try json.try_decode<Setup>(member(members, "setup")) }
+  for move in pieces(member(members, "moves"), '[') {
+    play.moves.push(json.try_decode<Move>(move) else break)
+  }
+
   play
 }
 
-fn read<T: Json + Owned>(node: Node) -> T? {
-  node.decode<T>() catch _ { return none }
+fn readable<T: Json + Owned>(list: Str) -> List<T> {
+  pieces(list, '[').filter_map(item => json.try_decode<T>(item))
 }
 
-fn items_of(node: Node) -> List<Node> { node.as_list()?.list() else [] }
-
-// One of the save's parts, up to where it stops being JSON. It's looked for by its name, so that a
-// garbled part doesn't hide those after it.
-fn part(text: Str, name: Str) -> Tree {
-  for after_name in text.split_text(json.quote(name))[1..] {
-    rest = after_name.trim().strip_prefix(":") else continue
-    sound = rest.first_bytes(json.find_error(rest, false)?.offset else rest.size)
-
-    // This leaves out a number that's cut short, and no saved name is the start of another.
-    closed = json.complete_partial(sound) else break
-    return json.parse(closed).tree() catch _ { break }
+// The text from the start of one of the save's parts, or an empty one if it's missing. It's looked
+// for by its name, so that a garbled part doesn't hide those after it.
+fn part(text: Str, name: Str) -> Str {
+  var rest = text
+  while rest.cut_text("\"{name}\"").1 is some(after) {
+    if after.trim().strip_prefix(":") is some(value) { return value }
+    rest = after
   }
 
-  :null
+  ""
+}
+
+fn member(members: [Str], name: Str) -> Str {
+  part(members.first_where(member => member.starts_with("\"{name}\"")) else "", name)
+}
+
+// The items of the list, or the members of the object, that the text begins with. A JSON parser
+// would refuse them all if one were garbled or cut short.
+fn pieces(text: Str, opener: u8) -> List<Str> {
+  inside = text.trim()
+  var found = List<Str>()
+  if inside.bytes.first() != opener { return found }
+  var start = 1, end = inside.size, depth = 0, is_quoted = false, is_escaped = false
+  for at, byte in inside.bytes {
+    if is_quoted {
+      is_quoted = is_escaped or byte != '"'
+      is_escaped = not is_escaped and byte == '\\'
+      continue
+    }
+
+    match byte {
+      '"' => is_quoted = true
+      '[' | '{' => depth += 1
+      ']' | '}' => depth -= 1
+      ',' if depth == 1 => {
+        found.push(inside[start..at].trim())
+        start = at + 1
+      }
+      else => {}
+    }
+
+    if depth == 0 {
+      end = at
+      break
+    }
+  }
+
+  found.push(inside[start..end].trim())
+  found
 }

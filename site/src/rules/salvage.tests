@@ -19,7 +19,19 @@ test "a game keeps its moves up to the first bad one, and the wins around a bad 
 }
 
 test "one bad value costs only itself, or the moves after it" {
-  bad = each(`"nonsense"`, "null", "2.5", "true", "[]", "\{}", "[[1,2,3]]", "99999999999999999999")
+  bad = each(
+    `"nonsense"`,
+    "null",
+    "2.5",
+    "true",
+    "[]",
+    "\{}",
+    "[[1,2,3]]",
+    "99999999999999999999",
+    "NaN",
+    "",
+    `"茶\"],[\\"`,
+  )
   var rest = sound()
   _ = rest.album.remove(1)
   expect damaged(`"kettle_lantern"`, bad) == rest
@@ -92,7 +104,19 @@ test "nothing is lost from a save whose values are all sound" (progress: Progres
   expect salvage(json.encode(progress)) == progress
 }
 
-test "no tale's or hybrid's name is the start of another, so a name cut short isn't misread" {
-  names = Tale.all.map(tale => tale.name) + Hybrid.all.map(hybrid => hybrid.name)
-  for name in names { expect names.count(other => other.starts_with(name)) == 1 }
+test "one garbled letter costs at most the part that it's in" (place: u16, letter: Char) {
+  at = Int(place) % three_games.trim().size
+  kept = salvage(three_games[..at] + "{letter}" + three_games[at + 1..]) else panic("all was lost")
+  whole = sound()
+
+  // If the open game is lost, the tale comes off the shelf.
+  games = kept.shelf + [kept.current]
+  are_whole = [
+    games.has(whole.current),
+    whole.shelf.all(play => games.has(play)),
+    kept.tales_won == whole.tales_won,
+    kept.best_scores == whole.best_scores,
+    kept.album == whole.album,
+  ]
+  expect are_whole.count(is_whole => not is_whole) <= 1
 }
