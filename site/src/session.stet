@@ -8,7 +8,7 @@ import ./rules/land { Tile }
 import ./rules/play { Play, Setup }
 import ./rules/progress { Mode, Progress, mode_of }
 import ./rules/ripple { Change }
-import ./rules/salvage { read_save }
+import ./rules/salvage { read_save, read_strictly, salvage }
 import ./words
 
 const save_key = "teakettle-village"
@@ -23,13 +23,14 @@ pub live mode = mode_of(@setup)
 pub live game = @play.game()
 
 // This reads the same text strictly, just to notice when `saved` has had to leave something out.
-live strictly_read = storage.slot(save_key, Progress {})
+live strictly_read = storage.slot(save_key, Progress {}, from_text: read_strictly)
 
 task report_damage {
   run while @strictly_read.is_unreadable
 
-  _ = Storage.set(:local, "{save_key}.unread", Storage.get(:local, save_key) else return)
-  toasts.show(words.damage_told(not @saved.is_unreadable), kind: :warning, duration: 0s)
+  text = Storage.get(:local, save_key) else return
+  _ = Storage.set(:local, "{save_key}.unread", text)
+  toasts.show(words.damage_told(salvage(text) is not none), kind: :warning, duration: 0s)
 }
 
 // A turn is worked out all at once, and then shown a change at a time.

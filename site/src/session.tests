@@ -124,13 +124,24 @@ test "if the open game can't be read, Tales is shown and the other games are sti
   expect tab.texts(css(".figures dd")) == ["116", "75", "341"]
 }
 
+test "wins that are lost to a garbled name or a null aren't lost without a word" {
+  wins = `"tales_won":["tea","uproar"]`
+  text = three_games.replace(wins, each(`"tales_wom":["tea","uproar"]`, `"tales_won":null`))
+  tab = open_save(text)
+  expect tab.is_visible("Album 13/15") and warnings(tab) == [some_lost] and set_aside(tab) == text
+}
+
 test "a sound save, or none, brings no message" {
   tab = open_tab("/")
   expect tab.count(css(".toast")) == 0
-  tab.store(:local, "teakettle-village", three_games)
-  tab.reload()
-  tab.click("Festival")
-  expect tab.count(css(".toast")) == 0 and set_aside(tab) is none
+  before_albums =
+    `{"current":{"setup":{"tale":"tea"},"moves":[]},"shelf":[],"tales_won":[],"best_scores":[]}`
+  for text in [three_games, before_albums] {
+    tab.store(:local, "teakettle-village", text)
+    tab.reload()
+    tab.click("Festival")
+    expect tab.count(css(".toast")) == 0 and set_aside(tab) is none
+  }
 }
 
 test "a save that's damaged while two tabs are open is kept in both, and neither loses a tile" {

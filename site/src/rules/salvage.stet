@@ -13,8 +13,24 @@ pub fn read_save(text: Str) -> Progress? {
   if json.try_decode<Progress>(text) is some(sound) { sound } else { salvage(text) }
 }
 
+// This also refuses a garbled name, or a null for a list, which `read_save` takes as nothing saved.
+// json.decode_strict would do the same, but it makes the page a quarter larger.
+pub fn read_strictly(text: Str) -> Progress? {
+  progress = try json.try_decode<Progress>(text)
+  written = json.encode(progress)
+  known = Set.of(written.split_text("\""))
+
+  // Every second piece is what's between two quotes.
+  for at, piece in text.split_text("\"") {
+    is_lost = if at % 2 == 1 { not known.has(piece) } else { piece.contains("null") }
+    if is_lost { return none }
+  }
+
+  progress
+}
+
 // Returns none if there isn't a game, a win, a best score or a hybrid to keep.
-fn salvage(text: Str) -> Progress? {
+pub fn salvage(text: Str) -> Progress? {
   open = read_play(part(text, "current"))
   shelf = pieces(part(text, "shelf"), '[').filter_map(read_play)
   var kept = Progress {

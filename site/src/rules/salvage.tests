@@ -120,3 +120,15 @@ test "one garbled letter costs at most the part that it's in" (place: u16, lette
   ]
   expect are_whole.count(is_whole => not is_whole) <= 1
 }
+
+test "whatever the page has saved is sound, however it's spaced" (progress: Progress) {
+  text = json.encode(progress)
+  expect read_strictly(text) == progress and read_strictly(json.pretty(text)) == progress
+}
+
+test "a garbled save is sound just when the library's strict reader says so" (place: u16) {
+  at = Int(place) % three_games.trim().size
+  text = three_games[..at] + "x" + three_games[at + 1..]
+  strictly = some(json.decode_strict<Progress>(text)) catch _ { none }
+  expect read_strictly(text) == strictly
+}
