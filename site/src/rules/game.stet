@@ -80,6 +80,11 @@ pub fn Game.applause_before_last(self, count: Size) -> Int {
   // Nothing is shown that won't be paid, and in the end all of it is.
   claim result <= @applause() and if count == 0 { result == @applause() }
 
+  // None of a turn's applause is shown before its ripple begins.
+  claim if @turns.last() is some(turn) and count >= turn.changes.size {
+    result == @applause() - applause_due(turn)
+  }
+
   turn = @turns.last() else return 0
   seen = turn.changes[..max(0, turn.changes.size - count)]
   @applause() - turn.applause_for(turn.changes) + turn.applause_for(seen)
@@ -233,6 +238,19 @@ fn Game.fall_night(edit self) {
 pub fn Game.after(self, move: Move) -> Game? {
   var next = copy self
   if next.play(move) { next } else { none }
+}
+
+// A change that would have happened anyway never earns applause, and the tile's own do, after the
+// first. Game.play gives what's required.
+pub proof fn applause_is_earned(before: Game, after: Game, turn: Turn) {
+  require after.turns == before.turns + [turn]
+  require every change in turn.changes {
+    turn.anyway.has(change) == happens_anyway(before.village.land, turn.spot, change)
+  }
+
+  spec own =
+    turn.changes.count(change => not happens_anyway(before.village.land, turn.spot, change))
+  claim after.applause() == before.applause() + if own > 1 { 5 * (own - 1) } else { 0 }
 }
 
 // The land partway through the latest turn, with its last few changes still to come.
