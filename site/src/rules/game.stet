@@ -220,6 +220,11 @@ pub fn Game.play(edit self, move: Move) -> Bool {
 }
 
 fn Game.place(edit self, tile: Tile, spot: Spot) {
+  // Game.play claims this too, and its proof is quick with this to go on.
+  claim @turns.last() is some(turn) and every change in turn.changes {
+    turn.anyway.has(change) == happens_anyway(old @village.land, spot, change)
+  }
+
   joy_before = @joy()
   imagined = ripple.without_tile(@village.land, spot)
   changes = @village.place(tile, spot) catch _ { panic("the plot was checked") }
