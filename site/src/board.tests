@@ -65,6 +65,7 @@ fn parts_of(piece: Piece, is_night: Bool) -> List<Text> {
     :tanuki(_) if is_night => ["leaf", "tail"]
     :tanuki([form]) => [form.name, "leaf"]
     :tanuki(shape) => shape.map(form => "{form.name}") + ["leaf", "tail"]
+    :guest(_) => panic("free build has no guests")
   }
 }
 

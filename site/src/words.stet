@@ -20,6 +20,7 @@ pub fn tile_name(tile: Tile) -> Text {
   match tile {
     :building(form) => capitalized(form.noun)
     :tanuki => "Tanuki"
+    :guest(_) => "Guest"
   }
 }
 
@@ -39,6 +40,7 @@ pub fn plot_name(plot: Plot) -> Text {
     some(:building(form)) => capitalized(form.noun)
     some(:tanuki([])) => "Tanuki"
     some(:tanuki(shape)) => "Tanuki as {shape_name(shape)}"
+    some(:guest(_)) => "Guest"
   }
 }
 

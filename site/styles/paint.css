@@ -27,6 +27,12 @@
 .fur { --paint: #b07c4c; }
 .dark-fur { --paint: #543626; }
 .cream { --paint: #fbe9c6; }
+.skin { --paint: #f8d5ae; }
+.pilgrim .robe { --paint: #fffaf0; }
+.peddler .robe { --paint: #4a69ad; }
+.minstrel .robe { --paint: #e8719a; }
+.poet .robe { --paint: #8659ab; }
+.fisher .robe { --paint: #2f9590; }
 .eye { --paint: #fff; }
 .leaf { --paint: #6cc04a; }
 .cedar { --paint: #3e7a58; --ink: #2c4d3a; }
@@ -51,6 +57,8 @@
 .rail { --ink: #ec6a34; stroke-width: 3.8; }
 .band { --ink: #543626; stroke-width: 3.5; }
 .smiling-eyes { --ink: #fff; }
+.pupils { stroke-width: 3.6; }
+.aura { fill: #ffe27a; fill-opacity: .75; stroke: #fffaf0; stroke-width: 4; stroke-dasharray: 0 9.8; }
 .tuft { --ink: #7fa354; }
 .daisies { --ink: #fffaf0; stroke-width: 4.5; }
 .crack { --ink: #6d5746; opacity: .6; }

@@ -1,11 +1,14 @@
 import ../rules/land { Piece }
 import ./buildings { Building }
 import ./tanuki { Tanuki }
+import ./travelers { Mood, Wayfarer }
 
-pub view Figure(piece: Piece) {
+// Only a guest has a mood.
+pub view Figure(piece: Piece, mood: Mood = :hopeful) {
   match piece {
     :building(form) => <Building form={form}/>
     :tanuki(shape) => <Tanuki shape={shape}/>
+    :guest(guest) => <Wayfarer traveler={guest.traveler} mood={mood}/>
   }
 }
 

@@ -1,13 +1,14 @@
 // The ground, and what stands on it.
 import ./forms { Form, Shape }
 import ./grid
+import ./guests { Guest }
 
 // The grid is a rectangle, so the spots that aren't part of a map are sky.
 pub type Ground = sky | meadow | stream | woods
 
 // A tile is something to place, and a piece is what it becomes on the map.
-pub type Tile = building(Form) | tanuki
-pub type Piece = building(Form) | tanuki(Shape)
+pub type Tile = building(Form) | tanuki | guest(Guest)
+pub type Piece = building(Form) | tanuki(Shape) | guest(Guest)
 
 pub data Plot { ground: Ground, piece: Piece? = none }
 
@@ -18,6 +19,7 @@ pub table suits(tile: Tile, ground: Ground) -> Bool {
   :building(:bridge) | :stream            => true
   :building(:bridge) | _                  => false
   :building(_)       | :meadow            => true
+  :guest(_)          | :meadow            => true
   _                  | _                  => false
 }
 
@@ -29,11 +31,17 @@ claim every ground: Ground {
   }
 }
 
+// A guest only sits on a meadow.
+claim every ground: Ground {
+  every guest: Guest { suits(:guest(guest), ground) == (ground == :meadow) }
+}
+
 // A tanuki arrives as itself.
 pub fn Tile.piece(self) -> Piece {
   match self {
     :building(form) => :building(form)
     :tanuki => :tanuki([])
+    :guest(guest) => :guest(guest)
   }
 }
 
@@ -41,7 +49,10 @@ pub fn Plot.accepts(self, tile: Tile) -> Bool { @piece is none and suits(tile, @
 
 pub fn Plot.has_tanuki(self) -> Bool { @piece is some(:tanuki(_)) }
 
-// What this plot passes for: a building, or a tanuki's disguise. A hybrid passes for nothing.
+pub fn Plot.has_guest(self) -> Bool { @piece is some(:guest(_)) }
+
+// What this plot passes for: a building, or a tanuki's disguise. A hybrid or a guest passes for
+// nothing.
 pub fn Plot.form(self) -> Form? {
   claim every form: Form {
     (result == form) == (@piece == Piece.building(form) or @piece == Piece.tanuki([form]))

@@ -1,5 +1,5 @@
 // What each piece needs from its neighbors, what it asks a tanuki for, and how happy it is.
-import ./forms { Form }
+import ./forms { Form, is_in_order }
 import ./grid { Spot }
 import ./land { Land, Piece, Plot }
 
@@ -18,16 +18,19 @@ pub fn usual_needs(form: Form) -> List<Form> {
 pub fn needs_crossing(form: Form) -> Bool { form is :house | :kettle | :shrine }
 
 // A tanuki in disguise lives the part, so it has the needs of its form. That's how one change
-// leads to the next.
+// leads to the next. A guest needs the two halves of its hybrid, wherever it sits.
 pub fn needs_at(land: Land, spot: Spot) -> List<Form> {
   spec is_by_stream = any other in grid.neighbors(spot) { land[other].ground == :stream }
   claim match land[spot].form() {
     some(form) if is_by_stream and needs_crossing(form) =>
       result == [Form.bridge] + usual_needs(form)
     some(form) => result == usual_needs(form)
+    none if land[spot].piece is some(:guest(guest)) =>
+      result == [guest.seeks.first, guest.seeks.second] and is_in_order(result)
     none => result.is_empty()
   }
 
+  if land[spot].piece is some(:guest(guest)) { return guest.seeks.shape() }
   form = land[spot].form() else return []
   is_on_bank = grid.neighbors(spot).any(other => land[other].ground == :stream)
   if is_on_bank and needs_crossing(form) { return [Form.bridge] + usual_needs(form) }

@@ -6,13 +6,14 @@ import ./land { Land, Plot }
 fn initial(form: Form) -> Text { form.name.first_bytes(1) }
 
 // A building is its capital initial. A tanuki has the small initials of its forms, or else a "t",
-// and then a "~" if it's in the stream.
+// and then a "~" if it's in the stream. A guest is a "G".
 fn mark(plot: Plot) -> Text {
   stream = if plot.ground == :stream { "~" } else { "" }
   match plot.piece {
     some(:building(form)) => initial(form).upper_ascii()
     some(:tanuki([])) => "t" + stream
     some(:tanuki(shape)) => shape.map(initial).join("") + stream
+    some(:guest(_)) => "G"
     none => match plot.ground {
       :sky => "-"
       :meadow => "."

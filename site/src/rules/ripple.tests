@@ -18,6 +18,8 @@ data Cell {
   is_stream: Bool,
   is_tanuki: Bool = false,
   forms: List<Form> = [],
+  // Only a guest seeks anything.
+  seeks: List<Form> = [],
 }
 
 fn steps_between(a: Cell, b: Cell) -> Int {
@@ -31,6 +33,7 @@ fn around(cells: [Cell], cell: Cell) -> List<Cell> {
 }
 
 fn model_needs(cells: [Cell], cell: Cell) -> List<Form> {
+  if not cell.seeks.is_empty() { return cell.seeks }
   var crossing = List<Form>()
   if around(cells, cell).any(other => other.is_stream) { crossing.push(:bridge) }
   match cell.forms {
@@ -57,6 +60,16 @@ fn model_shape(cells: [Cell], tanuki: Cell) -> List<Form> {
 
   most = tally.values().max() else return tanuki.forms
   Form.all.filter(form => tally.get(form) == most)
+}
+
+fn model_put(edit cell: Cell, tile: Tile) {
+  match tile {
+    :building(form) => cell.forms = [form]
+    :tanuki => cell.is_tanuki = true
+    :guest(guest) => cell.seeks = [Form.house, :kettle, :well, :bridge, :lantern, :shrine].filter(
+      form => form == guest.seeks.first or form == guest.seeks.second
+    )
+  }
 }
 
 fn model_turn(edit cells: List<Cell>, at: Int) -> List<(Int, Shape)> {
@@ -102,11 +115,7 @@ test "every turn agrees with a slow model" (moves: List<(Tile, GladeIndex)>) {
   var village = Village(read_map(glade)), cells = glade_cells()
   for (tile, at) in moves {
     changes = village.place(tile, cells[at].spot) catch _ { continue }
-    match tile {
-      :building(form) => cells[at].forms = [form]
-      :tanuki => cells[at].is_tanuki = true
-    }
-
+    model_put(edit cells[at], tile)
     expect changes.map(change => (Int(change.spot), change.to)) == model_turn(edit cells, at)
     expect total_joy(village.land) == model_joy(cells)
   }
@@ -122,6 +131,7 @@ fn cells_of(land: Land) -> List<Cell> {
     match plot.piece {
       some(:building(form)) => cell.forms = [form]
       some(:tanuki(shape)) => (cell.is_tanuki, cell.forms) = (true, shape)
+      some(:guest(guest)) => model_put(edit cell, :guest(guest))
       none => {}
     }
 
@@ -141,11 +151,7 @@ fn compare_game(take game: Game, moves: [Move]) {
       at = cells.find_where(cell => cell.spot == spot) else panic("a tile went in the sky")
       var left_empty = copy cells
       imagined = model_turn(edit left_empty, at)
-      match tile {
-        :building(form) => cells[at].forms = [form]
-        :tanuki => cells[at].is_tanuki = true
-      }
-
+      model_put(edit cells[at], tile)
       changes = model_turn(edit cells, at)
       turn = game.turns.last() else panic("the turn wasn't recorded")
       expect turn.changes.map(change => (Int(change.spot), change.to)) == changes

@@ -26,6 +26,7 @@ pub spec fn just_placed(before: Land, tile: Tile, spot: Spot) -> Land {
   piece = match tile {
     :building(form) => Piece.building(form)
     :tanuki => Piece.tanuki([])
+    :guest(guest) => Piece.guest(guest)
   }
 
   grid.all_spots.map(other => if other == spot {
@@ -55,6 +56,7 @@ pub fn Village.place(edit self, tile: Tile, spot: Spot) -> List<Change> {
     match tile {
       :building(form) => @land[spot].piece == Piece.building(form)
       :tanuki => @land[spot].piece is some(:tanuki(_))
+      :guest(guest) => @land[spot].piece == Piece.guest(guest)
     }
   }
 
