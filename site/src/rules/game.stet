@@ -2,10 +2,11 @@
 import json { Json }
 import ./forms { Form }
 import ./grid { Spot }
+import ./guests { Guest, Visit, gift, is_pleased, sees_its_hybrid }
 import ./land { Land, Piece, Tile, suits }
 import ./needs { total_joy }
 import ./ripple { Change }
-import ./village { Village, is_turn, just_placed }
+import ./village { Village, is_turn, just_placed, only_guest_has_gone }
 
 pub type Move = place(Tile, Spot) | dusk | dawn
 pub Move is Json
@@ -48,6 +49,11 @@ pub type Game {
   pub readonly is_night: Bool = false,
   // The village's joy on each night so far.
   pub readonly nights: List<Int> = [],
+  // Each day's guest, if the game has guests, and how each visit so far has ended.
+  pub readonly guests: List<Guest>,
+  pub readonly visits: List<Visit> = [],
+  // Today's guest, until it's seated or night falls.
+  pub readonly waiting: Guest?,
 }
   // The latest turn's changes are still standing, so they can be wound back.
   claim if @turns.last() is some(turn) {
@@ -56,12 +62,20 @@ pub type Game {
     }
   }
 
-pub fn Game.new(take land: Land, take supply: Supply) -> Game {
+pub fn Game.new(take land: Land, take supply: Supply, take guests: List<Guest> = []) -> Game {
   claim result.village.land == old land and result.supply == old supply
   claim result.turns.is_empty() and result.nights.is_empty() and not result.is_night
   claim if old supply is :carts([first, ..]) { result.hand == first }
+  claim result.guests == old guests and result.waiting == (old guests).first()
+  claim result.visits.is_empty()
 
-  Game { village: Village(land), hand: delivery(supply, 0), supply }
+  Game {
+    village: Village(land),
+    hand: delivery(supply, 0),
+    supply,
+    waiting: guests.first(),
+    guests,
+  }
 }
 
 fn delivery(supply: Supply, day: Size) -> List<Tile> {
@@ -92,10 +106,15 @@ pub fn Game.applause_before_last(self, count: Size) -> Int {
 
 pub fn Game.longest_ripple(self) -> Int { @turns.map(turn => turn.changes.size).max() else 0 }
 
-pub fn Game.score(self) -> Int {
-  claim result == @nights.sum() + @turns.sum(turn => applause_due(turn))
+pub fn gifts_from(visits: [Visit]) -> Int { visits.count(visit => visit == :pleased) * gift }
 
-  @nights.sum() + @applause()
+pub fn Game.score(self) -> Int {
+  claim result
+    == @nights.sum()
+      + @turns.sum(turn => applause_due(turn))
+      + 30 * @visits.count(visit => visit == :pleased)
+
+  @nights.sum() + @applause() + gifts_from(@visits)
 }
 
 // The first day is day 1, and a night belongs to the day before it.
@@ -118,10 +137,16 @@ spec fn can_place(hand: [Tile], land: Land) -> Bool {
   }
 }
 
+// What there is to choose from: the tiles in hand, and then the guest who waits beside them.
+pub fn Game.choices(self) -> List<Tile> {
+  if @waiting is some(guest) { @hand + [Tile.guest(guest)] } else { @hand }
+}
+
 pub fn Game.allows(self, move: Move) -> Bool {
   claim result == match (move, @supply) {
-    (:place(tile, spot), _) =>
-      not @is_night and @hand.has(tile) and has_room(@village.land, tile, spot)
+    (:place(tile, spot), _) => not @is_night
+      and (@hand.has(tile) or (tile is :guest(guest) and @waiting == guest))
+      and has_room(@village.land, tile, spot)
     (:dusk, :carts(_)) => false
     (:dusk, :endless) => not @is_night
     (:dawn, :carts(carts)) => @is_night and @nights.size < carts.size
@@ -129,7 +154,8 @@ pub fn Game.allows(self, move: Move) -> Bool {
   }
 
   match move {
-    :place(tile, spot) => not @is_night and @hand.has(tile) and @village.land[spot].accepts(tile)
+    :place(tile, spot) =>
+      not @is_night and @choices().has(tile) and @village.land[spot].accepts(tile)
     :dusk => not @is_night and @supply is :endless
     :dawn => @is_night and not @is_over()
   }
@@ -156,8 +182,10 @@ pub fn Game.play(edit self, move: Move) -> Bool {
     }
   }
 
-  // The dance changes nobody for good, so each tanuki has the same shape at dawn.
-  claim if move is :dusk | :dawn { @village == old @village }
+  // The dance changes nobody for good, so each tanuki has the same shape at dawn. Only the guest
+  // has gone by then.
+  claim if move is :dusk { @village == old @village }
+  claim if result and move is :dawn { only_guest_has_gone(old @village.land, @village.land) }
 
   // A tile takes a turn by all the rules, and that's the turn that's recorded, to show and score.
   claim if result and move is :place(tile, spot) {
@@ -182,6 +210,7 @@ pub fn Game.play(edit self, move: Move) -> Bool {
   claim @supply == old @supply
   claim if result {
     match (move, @supply) {
+      (:place(:guest(_), _), _) => @hand == old @hand
       (:place(tile, _), :carts(_)) => is_permutation(@hand + [tile], old @hand)
       (:dawn, :carts(carts)) => @hand == carts[old @nights.size]
       (:dawn, :endless) => every tile: Tile { @hand.has(tile) }
@@ -207,10 +236,12 @@ pub fn Game.play(edit self, move: Move) -> Bool {
     :dawn => {
       @is_night = false
       @hand = delivery(@supply, @nights.size)
+      @village.see_guest_off()
+      @waiting = @guests.get(@nights.size)
     }
   }
 
-  // A tile that has nowhere to go can't hold up the night.
+  // A tile that has nowhere to go can't hold up the night, and neither can a waiting guest.
   is_stuck = @hand.all(tile => @village.spots_for(tile).is_empty())
 
   // This step makes the proof of nightfall quick.
@@ -231,10 +262,24 @@ fn Game.place(edit self, tile: Tile, spot: Spot) {
   anyway = changes.filter(change => imagined[change.spot].piece == Piece.tanuki(change.to))
   joy_gained = total_joy(@village.land) - joy_before
   @turns.push(Turn { tile, spot, changes, anyway, joy_gained })
+  if tile is :guest(_) { @waiting = none }
   if @supply is :carts(_) and @hand.find(tile) is some(at) { _ = @hand.remove(at) }
 }
 
 fn Game.fall_night(edit self) {
+  if @nights.size < @guests.size {
+    @visits.push(
+      if @waiting is not none {
+        :passed_by
+      } else if is_pleased(@village.land) {
+        :pleased
+      } else {
+        :disappointed
+      }
+    )
+  }
+
+  @waiting = none
   @is_night = true
   @nights.push(@joy())
 }

@@ -8,6 +8,12 @@ pub type Traveler = pilgrim | peddler | minstrel | poet | fisher
 
 pub data Guest { traveler: Traveler, seeks: Hybrid }
 
+// How a guest's day ended.
+pub type Visit = pleased | disappointed | passed_by
+
+// What a guest gives if it's pleased at dusk.
+pub const gift = 30
+
 const places_on_each_day = 4
 
 // The guests of this valley's festival, day by day.

@@ -3,6 +3,7 @@ import json
 import random
 import ./forms { Form }
 import ./game { Game, Move }
+import ./guests { Visit }
 import ./land { Tile, read_map }
 import ./needs { total_joy }
 import ./progress { Progress }
@@ -93,6 +94,15 @@ fn model_joy(cells: [Cell]) -> Int {
   }))
 }
 
+fn model_visit(cells: [Cell]) -> Visit {
+  guest = cells.first_where(cell => not cell.seeks.is_empty()) else return :passed_by
+  if around(cells, guest).any(other => other.forms == guest.seeks) {
+    :pleased
+  } else {
+    :disappointed
+  }
+}
+
 // The map is small, so that pieces are often neighbors.
 const glade = " . . . ~\n. . . ~\n . . . ~\n. . . ."
 
@@ -143,10 +153,14 @@ fn cells_of(land: Land) -> List<Cell> {
 
 // Plays the moves in both the game and the model, and compares the whole map after each one.
 fn compare_game(take game: Game, moves: [Move]) {
-  var cells = cells_of(game.village.land), score = 0
+  var cells = cells_of(game.village.land), score = 0, visits = List<Visit>()
   for move in moves {
     joy_before = model_joy(cells)
     expect game.play(move)
+    if move == :dawn {
+      for edit cell in cells { cell.seeks = [] }
+    }
+
     if move is :place(tile, spot) {
       at = cells.find_where(cell => cell.spot == spot) else panic("a tile went in the sky")
       var left_empty = copy cells
@@ -163,7 +177,12 @@ fn compare_game(take game: Game, moves: [Move]) {
     }
 
     if game.is_night { score += model_joy(cells) }
-    expect cells_of(game.village.land) == cells
+    if game.is_night and not game.guests.is_empty() {
+      visits.push(model_visit(cells))
+      if visits.last() == Visit.pleased { score += 30 }
+    }
+
+    expect cells_of(game.village.land) == cells and game.visits == visits
     expect game.score() == score
   }
 }
@@ -172,7 +191,7 @@ fn compare_game(take game: Game, moves: [Move]) {
 fn random_moves(take game: Game, seed: Int) -> List<Move> {
   var rng = random.new(seed), moves = List<Move>()
   while not game.is_over() {
-    tiles = game.hand.filter(tile => not game.village.spots_for(tile).is_empty())
+    tiles = game.choices().filter(tile => not game.village.spots_for(tile).is_empty())
     move = if game.is_night {
       Move.dawn
     } else if game.allows(:dusk) and rng.chance(0.1) {

@@ -5,6 +5,7 @@ import codec
 import json
 import sha256
 import ./game { Game }
+import ./guests { Visit }
 import ./land { Tile }
 import ./pictures { picture_of }
 import ./play { Play, Setup }
@@ -58,6 +59,7 @@ test "a saved festival is replayed with the village that it had, and its applaus
   game = replay(load(three_games).shelf[1])
   expect game.is_over() and game.nights == [9, 23, 47, 71, 116]
   expect game.applause() == 75 and game.score() == 341
+  expect game.visits == List.filled(5, Visit.passed_by)
   expect game.turns.map(turn => turn.changes.size)
     == [0, 0, 0, 1, 1, 0, 1, 1, 2, 0, 3, 0, 1, 0, 2, 1, 1, 2, 4, 8, 4, 2, 1, 0, 2]
   expect picture_of(game.village.land) == """
@@ -69,6 +71,24 @@ test "a saved festival is replayed with the village that it had, and its applaus
     -     ^     H     ~     K     w     L     -
        -     ^     .     b~    ^     .     -     -
     """
+}
+
+test "a festival that was saved before there were guests can seat those that remain" {
+  var play = copy load(three_games).shelf[1]
+  play.moves.truncate(14)
+  game = replay(play)
+  guest = game.waiting else panic("day 3 has a guest")
+  expect game.visits == [:passed_by, :passed_by] and guest.seeks == :house_shrine
+  expect play.make(:place(:guest(guest), 12)) is not none
+}
+
+test "a saved guest is seated again, and gives its gift again" {
+  game = replay(
+    load(
+      `{"current":{"setup":{"festival":7},"moves":[{"place":["tanuki",43]},{"place":[{"guest":{"traveler":"pilgrim","seeks":"kettle_bridge"}},35]},{"place":["tanuki",44]},{"place":["tanuki",33]},{"place":[{"building":"lantern"},50]},{"place":[{"building":"bridge"},4]}]}}`
+    ).current
+  )
+  expect game.visits == [:pleased] and game.score() == 49
 }
 
 test "a saved free build is replayed as it was left" {

@@ -3,6 +3,7 @@ import random { Rng }
 import ./forms { Form }
 import ./game { Game }
 import ./grid { Spot }
+import ./guests
 import ./land { Land, Piece, Tile, read_map }
 
 pub const days = 5
@@ -79,7 +80,7 @@ pub fn festival(number: Int) -> Game {
     land[spot].piece = Piece.building(founders[i])
   }
 
-  Game(land, :carts(fill_carts(edit rng)))
+  Game(land, :carts(fill_carts(edit rng)), guests: guests.coming_to(number))
 }
 
 pub fn sandbox(number: Int) -> Game {

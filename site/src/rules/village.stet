@@ -1,4 +1,4 @@
-// A village, which only ever changes by being given a new tile.
+// A village, which only ever changes by being given a new tile, or by seeing its guest off.
 import ./grid { Spot }
 import ./land { Land, Piece, Plot, Tile, suits }
 import ./ripple { Change }
@@ -68,6 +68,24 @@ pub fn Village.place(edit self, tile: Tile, spot: Spot) -> List<Change> {
   @land = with_tile(@land, tile, spot)
   prove @land == just_placed(old @land, tile, spot)
   ripple.spread(edit @land, spot)
+}
+
+// A guest's plot is empty again, and every other plot is just as it was.
+pub spec fn only_guest_has_gone(before: Land, after: Land) -> Bool {
+  every spot: Spot {
+    if before[spot].piece is some(:guest(_)) {
+      after[spot].piece is none and after[spot].ground == before[spot].ground
+    } else {
+      after[spot] == before[spot]
+    }
+  }
+}
+
+// This isn't a turn, so no tanuki changes.
+pub fn Village.see_guest_off(edit self) {
+  claim only_guest_has_gone(old @land, @land)
+
+  @land = @land.map(plot => if plot.has_guest() { Plot { ground: plot.ground } } else { plot })
 }
 
 pub fn Village.spots_for(self, tile: Tile) -> List<Spot> {
