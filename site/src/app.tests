@@ -40,13 +40,14 @@ test "on a phone that's on its side, the whole map, the hand and Undo fit withou
 
 test "a tile goes from the hand to the map, and Undo brings it back" {
   tab = open_festival()
-  expect tab.texts(css(".tile")) == ["Tanuki ×3", "Kettle", "House"] and tab.is_disabled("Undo")
+  expect tab.texts(css(".tile")) == ["Tanuki ×3", "Kettle", "House", "Guest"]
+    and tab.is_disabled("Undo")
   place(tab, "Kettle", "B3")
   expect piece_at(tab, "B3") == "Kettle"
-  expect tab.texts(css(".tile")) == ["Tanuki ×3", "House"]
+  expect tab.texts(css(".tile")) == ["Tanuki ×3", "House", "Guest"]
 
   tab.click("Undo")
-  expect piece_at(tab, "B3") == "Meadow" and tab.count(css(".tile")) == 3
+  expect piece_at(tab, "B3") == "Meadow" and tab.count(css(".tile")) == 4
 }
 
 test "a double click places one tile" {

@@ -33,7 +33,7 @@ test "at night the disguises drop for a dance, and at dawn they're back" {
   expect tab.is_visible("Day 2 of 5") and tab.count(css(".dancer")) == 0
   expect tab.count(css(".board .disguise")) == 2
     and tab.count(css("[data-spot=C6] .hybrid .tail")) == 1
-  expect tab.texts(css(".tile")) == ["Tanuki ×3", "Footbridge", "House"]
+  expect tab.texts(css(".tile")) == ["Tanuki ×3", "Footbridge", "House", "Guest"]
 }
 
 test "applause and score rise as a ripple's changes are shown" {

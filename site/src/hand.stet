@@ -1,4 +1,4 @@
-// The tiles that are waiting to be placed.
+// The tiles that are waiting to be placed, and the guest who waits beside them.
 import ./art/portrait { Portrait }
 import ./rules/land { Tile }
 import ./session
@@ -8,14 +8,16 @@ import ./words
 live kinds = Set.of(session.game.hand).keys()
 
 pub fn pick_next() {
-  at = @kinds.find(session.tile else return) else return
-  session.choose(@kinds[(at + 1) % @kinds.size])
+  cards = Set.of(session.game.choices()).keys()
+  at = cards.find(session.tile else return) else return
+  session.choose(cards[(at + 1) % cards.size])
 }
 
 pub view Hand() {
   <div class="hand" role="group" aria-label="Your tiles">
     for tile in @kinds key words.tile_name(tile) { <Card tile={tile}/> }
   </div>
+  if session.game.waiting is some(guest) { <Card tile={:guest(guest)}/> }
   if session.game.turns.is_empty() {
     <p class="prompt">
       <span class="for-mouse">"Point at a plot to see what would happen, and click to place."</span>
@@ -29,6 +31,7 @@ view Card(tile: Tile) {
 
   <button
     class="tile plain"
+    class.guest={tile is :guest(_)}
     aria-label={words.tile_name(tile)}
     aria-pressed={session.tile == tile}
     on.click={session.choose(tile)}
@@ -36,5 +39,8 @@ view Card(tile: Tile) {
     <Portrait piece={tile.piece()}/>
     <span>{words.tile_name(tile)}</span>
     if @count > 1 { <span class="count">"×{@count}"</span> }
+    if tile is :guest(guest) {
+      <span class="sought"><Portrait piece={:tanuki(guest.seeks.shape())}/></span>
+    }
   </button>
 }

@@ -21,7 +21,7 @@ test "the help gives every form's needs, in order" {
 
 test "the shortcuts do what the help says" {
   tab = open_festival()
-  for name in ["Kettle", "House", "Tanuki ×3", "Kettle"] {
+  for name in ["Kettle", "House", "Guest", "Tanuki ×3", "Kettle"] {
     tab.press("t")
     expect tab.texts(css(".tile[aria-pressed=true]")) == [name]
   }

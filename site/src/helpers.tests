@@ -26,6 +26,9 @@ pub fn open_festival() -> BrowserTab {
   tab
 }
 
+// Its first guest seeks the Kettlebridge.
+pub fn open_valley_seven() -> BrowserTab { open_save(`{"current":{"setup":{"festival":7}}}`) }
+
 // A plot is found by its name, such as "C4", whatever stands on it.
 pub fn plot(name: Str) -> Text { css(".plot[aria-label^='{name}:']") }
 

@@ -20,7 +20,12 @@ pub view Inspector() {
 
 view AboutTile(tile: Tile) {
   <section class="note inspector">
-    <h3>{words.tile_name(tile)}<small>"in your hand"</small></h3>
+    <h3>
+      {words.tile_name(tile)}
+      <small>
+        if tile is :guest(_) { "waiting" } else { "in your hand" }
+      </small>
+    </h3>
     <p>{words.tile_told(tile)}</p>
   </section>
 }
@@ -35,6 +40,14 @@ view AboutPiece(spot: Spot) {
       <small>"{grid.name_of(spot)}, {needs.joy_at(session.land, spot)} joy"</small>
     </h3>
     if plot.piece is some(:tanuki(shape)) { <Requests spot={spot} shape={shape}/> }
+    if plot.piece is some(:guest(guest)) {
+      <p>
+        "{words.hope_told(guest)} "
+        <b>
+          if session.is_guest_pleased { "It's pleased." } else { "It isn't pleased." }
+        </b>
+      </p>
+    }
     if wants.is_empty() and plot.form() is some(form) {
       <p>"It gives {form.gift}, and needs nothing."</p>
     }

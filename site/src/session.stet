@@ -4,6 +4,7 @@ import widgets/toasts
 import ./music
 import ./rules/game { Move, Turn }
 import ./rules/grid { Spot }
+import ./rules/guests
 import ./rules/land { Tile }
 import ./rules/play { Play, Setup }
 import ./rules/progress { Mode, Progress, mode_of }
@@ -37,6 +38,7 @@ task report_damage {
 var changes_to_come: Size = 0
 pub live land = @game.land_before_last(@changes_to_come)
 pub live applause = @game.applause_before_last(@changes_to_come)
+pub live is_guest_pleased = guests.is_pleased(@land)
 pub live spots = grid.all_spots.filter(spot => @game.village.land[spot].ground != :sky)
 pub live is_settled = @changes_to_come == 0
 pub live is_rippling = show_ripple.running
@@ -88,7 +90,7 @@ fn end_ripple() {
 // The tile in hand is the one that was last chosen, until those run out.
 var chosen: Tile? = none
 
-pub live tile = if @chosen is some(chosen) and @game.hand.has(chosen) {
+pub live tile = if @chosen is some(chosen) and @game.choices().has(chosen) {
   @chosen
 } else {
   @game.hand.first()
@@ -104,7 +106,7 @@ pub fn place_at(spot: Spot) {
   if make(:place(held, spot)) {
     announce_finds(known)
     show_ripple(@game.turns.last()?.changes else [])
-  } else {
+  } else if not plot.accepts(held) {
     toasts.show(words.refusal(held, plot.ground), duration: 3s)
   }
 }

@@ -51,8 +51,19 @@ test "two tabs that play at the same moment lose no tile, and can't share a plot
   for tab in [first, second] {
     expect ["C4", "F1", "G4"].map(name => piece_at(tab, name))
       == ["Tanuki as a house", "Kettle", "Tanuki"]
-    expect tab.texts(css(".tile")) == ["Tanuki", "House"]
+    expect tab.texts(css(".tile")) == ["Tanuki", "House", "Guest"]
   }
+}
+
+test "a guest isn't seated again if another tab has seated it, and this one hasn't heard yet" {
+  tab = open_festival()
+  place(tab, "Guest", "B3")
+  seated = tab.stored(:local, "teakettle-village") else panic("it was saved")
+  tab.click("Undo")
+  tab.store(:local, "teakettle-village", seated, is_heard: false)
+  place(tab, "Guest", "C3")
+  expect (piece_at(tab, "B3"), piece_at(tab, "C3")) == ("Guest", "Meadow")
+  expect tab.count(css(".toast")) == 0
 }
 
 test "Undo in another tab stops a ripple, and doesn't wind back the turn before it" {

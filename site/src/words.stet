@@ -2,6 +2,7 @@
 import ./rules/forms { Form, Shape, votes_for }
 import ./rules/game { Game }
 import ./rules/grid { Spot }
+import ./rules/guests { Guest }
 import ./rules/land { Ground, Land, Plot, Tile }
 import ./rules/needs { Service }
 import ./rules/ripple { Change }
@@ -51,6 +52,7 @@ pub fn plot_label(plot: Plot, spot: Spot, is_night: Bool) -> Text {
 
 // Why a tile can't go on an empty plot.
 pub table refusal(tile: Tile, ground: Ground) -> Str {
+  :guest(_) | _ => "A guest has to sit on a meadow."
   _                  | :woods => "The woods are too thick to build in."
   :building(:bridge) | _      => "A footbridge has to go on the stream."
   _                  | _      => "Only a footbridge or a tanuki can go on the stream."
@@ -81,7 +83,15 @@ pub fn change_told(change: Change, tense: Tense) -> Text {
   "The {was} at {grid.name_of(change.spot)} {verb} {shape_name(change.to)}."
 }
 
+pub fn hope_told(guest: Guest) -> Text {
+  "The {guest.traveler.name} hopes to see the {guest.seeks.title}, {shape_name(guest.seeks.shape())}."
+}
+
 pub fn tile_told(tile: Tile) -> Text {
+  if tile is :guest(guest) {
+    return "{hope_told(guest)} With one next door at dusk, it gives {guests.gift}. Seat it on a meadow before your last tile."
+  }
+
   :building(form) = tile
     else return "It turns into whatever most of its neighbors ask for. It can go on a meadow or the stream."
 

@@ -42,6 +42,21 @@
   color: var(--washi);
 }
 
+.tile.guest { flex-shrink: 0; border-style: dashed; }
+
+.sought {
+  position: absolute;
+  top: -.6rem;
+  right: -.6rem;
+  width: 46%;
+  padding: 5%;
+  border-radius: 50% 50% 50% 15%;
+  background: #fff;
+  box-shadow: 0 0 0 1px #8b7562;
+}
+
+.page .tile .sought .portrait { display: block; width: 100%; }
+
 .note.banner { display: flex; flex-wrap: wrap; align-items: center; justify-content: center; gap: .6rem 1rem; }
 .banner > div { flex: 1 1 auto; }
 .banner p { max-width: 26rem; }
