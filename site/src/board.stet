@@ -80,12 +80,12 @@ view PlotName(spot: Spot) {
 view Occupant(spot: Spot) {
   plot = @land[spot]
   ghost = forecast.ghost_at(spot)
-  is_dancing = session.is_night and plot.has_tanuki()
+  is_at_dance = session.is_night and (plot.has_tanuki() or plot.has_guest())
 
   <g transform={move_to(spot)} data-spot={grid.name_of(spot)}>
     if plot.ground == :woods { <Woods spot={spot}/> }
     if session.is_night { <NightPlot plot={plot} spot={spot}/> }
-    if not is_dancing and plot.piece is some(piece) {
+    if not is_at_dance and plot.piece is some(piece) {
       <Standing key={words.plot_name(plot)} piece={piece} is_hidden={ghost is not none}/>
     }
     if ghost is some(piece) { <forecast.Ghost piece={piece}/> }

@@ -36,7 +36,7 @@ test "changes that would have happened anyway are marked, and are neither promis
   expect tab.texts(css(".past li")).map(line => plot_in(line)) == ["D4", "B5", "C6"]
   expect tab.texts(css(".past li"))[1].ends_with(". Would have happened anyway.")
   take_turn(tab, "Kettle", "F6", earns: 0, marks: "D4 B5")
-  expect tab.texts(css(".figures dd")) == ["24", "15", "39"]
+  expect tab.texts(css(".figures dd")) == ["24", "15", "0", "39"]
 
   tab.click("Greet the morning")
   take_turn(tab, "Tanuki", "E6", earns: 0, marks: "D4 C6 B5")
@@ -47,7 +47,7 @@ test "changes that would have happened anyway are marked, and are neither promis
   expect tab.count(css(".foreseen li")) == 5
   expect tab.texts(css(".foreseen .anyway")) == List.filled(5, "Would happen anyway.")
   take_turn(tab, "House", "G2", earns: 0, marks: "E4 D4 E6 B5 C6")
-  expect tab.texts(css(".figures dd")) == ["44", "25", "93"]
+  expect tab.texts(css(".figures dd")) == ["44", "25", "0", "93"]
 }
 
 test "free build has no applause, so it marks nothing" {

@@ -2,13 +2,15 @@
 import ./banner { Banner }
 import ./restart { Restart }
 import ./rules/fox
+import ./rules/game { gifts_from }
 import ./rules/needs { total_joy }
 import ./rules/play { Setup }
 import ./rules/valley
 import ./session
 import ./words
 
-live score = session.nights.sum() + session.applause
+live gifts = gifts_from(session.visits)
+live score = session.nights.sum() + session.applause + @gifts
 
 // She plays the whole festival to find this out, so it's only worked out when the valley changes.
 live fox_score = fox.play_out(valley.festival(@valley_number)).score()
@@ -25,7 +27,7 @@ pub view Story() {
       if session.is_night { "Night" } else { "Day" } " {session.game.day()} of {valley.days}"
     </h2>
     <p>
-      "Each night adds the village's joy to your score, and ripples earn applause. The fox scored "
+      "Each night adds the village's joy to your score, ripples earn applause, and guests give gifts. The fox scored "
       <b class="fox-score">{@fox_score}</b>
       " with these same tiles."
     </p>
@@ -39,6 +41,7 @@ pub view Story() {
     <dl class="figures">
       <div><dt>"Joy now"</dt><dd>{total_joy(session.land)}</dd></div>
       <div><dt>"Applause"</dt><dd>{session.applause}</dd></div>
+      <div><dt>"Gifts"</dt><dd>{@gifts}</dd></div>
       <div><dt>"Score"</dt><dd>{@score}</dd></div>
     </dl>
     <Restart same={:festival(@valley_number)} another={@next_valley}/>
@@ -46,17 +49,24 @@ pub view Story() {
 }
 
 pub view Nightfall() {
+  news = words.visit_told(session.game)
+
   if session.game.is_over() {
     <Banner
       title={words.verdict(@score, @fox_score)}
       detail="You scored {@score}, and the fox scored {@fox_score}."
+      news={news}
     >
       <button class="primary" autofocus on.click={session.start(@next_valley)}>
         "Next valley"
       </button>
     </Banner>
   } else {
-    <Banner title="Pon poko pon! +{session.game.joy()}" detail={words.dance_told(session.land)}>
+    <Banner
+      title="Pon poko pon! +{session.game.joy()}"
+      detail={words.dance_told(session.land)}
+      news={news}
+    >
       <button class="primary" autofocus on.click={session.greet_dawn()}>"Greet the morning"</button>
     </Banner>
   }

@@ -55,3 +55,16 @@ pub fn act_out(tab: BrowserTab, moves: [Move]) {
     wait(10s)
   }
 }
+
+// Valley 7's first guest is at D5, beside Kettlebridges at D6 and E6, and a footbridge is in hand.
+pub fn open_with_pleased_guest() -> BrowserTab {
+  tab = open_valley_seven()
+  for (tile, name) in [
+    ("Tanuki", "D6"), ("Guest", "D5"), ("Tanuki", "E6"), ("Tanuki", "B5"), ("Lantern", "C7"),
+  ] {
+    place(tab, tile, name)
+  }
+
+  wait(10s)
+  tab
+}

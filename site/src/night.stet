@@ -1,10 +1,12 @@
 // What the map shows after dark, when the disguises drop.
 import ./art/ground { x_of, y_of }
 import ./art/tanuki { Dancer }
+import ./art/travelers { Wayfarer }
 import ./marks { Smoke }
 import ./rules/forms { Form }
 import ./rules/grid { Spot }
 import ./rules/land { Plot }
+import ./session
 
 pub view NightPlot(plot: Plot, spot: Spot) {
   <g transform="translate(0 18)" style.--beat="{spot * 5 % 4 * -150}ms">
@@ -13,6 +15,14 @@ pub view NightPlot(plot: Plot, spot: Spot) {
       <ellipse class="shadow" cy="2" rx="26" ry="8"/>
       <g class="lit" class.mirrored={spot % 2 == 1}><Dancer/></g>
       <Smoke/>
+    } else if plot.piece is some(:guest(guest)) {
+      <ellipse class="shadow" cy="2" rx="26" ry="8"/>
+      if session.is_guest_pleased {
+        <circle class="glow" cy="-22" r="66"/>
+        <g class="lit dancer"><Wayfarer traveler={guest.traveler} mood={:pleased}/></g>
+      } else {
+        <Wayfarer traveler={guest.traveler} mood={:disappointed}/>
+      }
     } else if plot.form() == Form.lantern {
       <circle class="glow" cy="-33" r="80"/>
     }

@@ -61,6 +61,9 @@ pub live is_night = @game.is_night and not @is_rippling
 pub live nights =
   @game.nights[..@game.nights.size - if @game.is_night and not @is_night { 1 } else { 0 }]
 
+// How the visits ended on those nights.
+pub live visits = @game.visits[..min(@nights.size, @game.visits.size)]
+
 action show_ripple(coming: List<Change>) {
   restart if running
 

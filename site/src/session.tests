@@ -23,7 +23,7 @@ test "an earlier visit's save opens with each of its games as it was left" {
   tab.click("Festival")
   expect tab.is_visible("Valley 12 · your best is 366")
   expect tab.texts(css(".moons li")) == ["9", "23", "47", "71", "116"]
-  expect tab.texts(css(".figures dd")) == ["116", "75", "341"]
+  expect tab.texts(css(".figures dd")) == ["116", "75", "0", "341"]
   tab.click("Tales")
   expect tab.is_visible("Uproar") and tab.texts(css(".chapters .won")) == ["1", "7"]
 }
@@ -132,7 +132,7 @@ test "if the open game can't be read, Tales is shown and the other games are sti
   tab = open_save(three_games.replace(`"sandbox":5`, `"sandbox":"five"`))
   expect tab.is_visible("Uproar") and tab.is_visible("Album 13/15") and warnings(tab) == [some_lost]
   tab.click("Festival")
-  expect tab.texts(css(".figures dd")) == ["116", "75", "341"]
+  expect tab.texts(css(".figures dd")) == ["116", "75", "0", "341"]
 }
 
 test "wins that are lost to a garbled name or a null aren't lost without a word" {

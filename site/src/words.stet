@@ -131,6 +131,18 @@ pub fn dance_told(land: Land) -> Text {
   }
 }
 
+// How the latest visit went, if there has been one.
+pub fn visit_told(game: Game) -> Text? {
+  visit = try game.visits.last()
+  guest = game.guests[game.visits.size - 1]
+  (who, hybrid) = (guest.traveler.name, guest.seeks.title)
+  match visit {
+    :pleased => "The {who} is pleased to see the {hybrid}, and gives {guests.gift}."
+    :disappointed => "The {who} is disappointed, with no {hybrid} next door."
+    :passed_by => "The {who} wasn't seated, and passed by."
+  }
+}
+
 pub fn verdict(score: Int, fox_score: Int) -> Str {
   if score > fox_score { return "You outfoxed the fox!" }
   if score == fox_score { return "An exact tie. How tanuki of you." }

@@ -1,5 +1,6 @@
 .night .board { --dusk: 60%; }
 .night :is(.lit, .window, .paper) { --dusk: 0%; }
+.night .traveler.disappointed { --dusk: 25%; }
 .night .masthead h1 { color: #fff3c9; }
 
 /* Only the ground fades, since fading every shape on a full map costs too many frames. */
