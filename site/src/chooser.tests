@@ -19,7 +19,7 @@ test "a valley is opened by its number, and an earlier one from the list of best
   tab.click("Festival")
   choose(tab, "7")
   expect tab.is_visible("Valley 7") and tab.is_visible("Day 1 of 5")
-  expect tab.count(role(:dialog)) == 0 and tab.texts(css(".fox-score")) == ["477"]
+  expect tab.count(role(:dialog)) == 0 and tab.texts(css(".fox-score")) == ["525"]
 
   place(tab, "Tanuki", "D4")
   before = saved(tab)

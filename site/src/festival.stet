@@ -1,5 +1,6 @@
 // The festival: five days of building, to outscore the fox.
 import ./banner { Banner }
+import ./calendar { Calendar }
 import ./restart { Restart }
 import ./rules/fox
 import ./rules/game { gifts_from }
@@ -31,6 +32,12 @@ pub view Story() {
       <b class="fox-score">{@fox_score}</b>
       " with these same tiles."
     </p>
+    <dl class="figures">
+      <div><dt>"Joy now"</dt><dd>{total_joy(session.land)}</dd></div>
+      <div><dt>"Applause"</dt><dd>{session.applause}</dd></div>
+      <div><dt>"Gifts"</dt><dd>{@gifts}</dd></div>
+      <div><dt>"Score"</dt><dd>{@score}</dd></div>
+    </dl>
     <ol class="moons" aria-label="Joy on each night">
       for night in 0..valley.days {
         <li class.risen={night < session.nights.size}>
@@ -38,12 +45,7 @@ pub view Story() {
         </li>
       }
     </ol>
-    <dl class="figures">
-      <div><dt>"Joy now"</dt><dd>{total_joy(session.land)}</dd></div>
-      <div><dt>"Applause"</dt><dd>{session.applause}</dd></div>
-      <div><dt>"Gifts"</dt><dd>{@gifts}</dd></div>
-      <div><dt>"Score"</dt><dd>{@score}</dd></div>
-    </dl>
+    <Calendar/>
     <Restart same={:festival(@valley_number)} another={@next_valley}/>
   </section>
 }

@@ -126,12 +126,14 @@ test "copying the fox's moves ends in a tie with her, and then there's another v
   tab = open_festival()
   her_game = fox.play_out(valley.festival(1))
   for i, turn in her_game.turns {
-    if i > 0 and i % 5 == 0 { act_out(tab, [Move.dawn]) }
+    if i > 0 and i % 6 == 0 { act_out(tab, [Move.dawn]) }
     act_out(tab, [Move.place(turn.tile, turn.spot)])
   }
 
   total = her_game.score()
   expect tab.is_visible("You scored {total}, and the fox scored {total}.")
+  expect tab.is_visible("The fisher is disappointed, with no Damp Cottage next door.")
+  expect tab.is_visible("Valley 1 · your best is 460")
   tab.click("Next valley")
   expect tab.is_visible("Valley 2") and figures(tab)[3] == "0" and tab.is_disabled("Undo")
   next_total = fox.play_out(valley.festival(2)).score()

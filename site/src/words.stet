@@ -2,7 +2,7 @@
 import ./rules/forms { Form, Shape, votes_for }
 import ./rules/game { Game }
 import ./rules/grid { Spot }
-import ./rules/guests { Guest }
+import ./rules/guests { Guest, Visit }
 import ./rules/land { Ground, Land, Plot, Tile }
 import ./rules/needs { Service }
 import ./rules/ripple { Change }
@@ -129,6 +129,12 @@ pub fn dance_told(land: Land) -> Text {
     1 => "The disguise drops, and one tanuki drums on its belly."
     count => "The disguises drop, and {count} tanuki drum on their bellies."
   }
+}
+
+pub table visit_name(visit: Visit) -> Str {
+  :pleased => "Pleased"
+  :disappointed => "Disappointed"
+  :passed_by => "Passed by"
 }
 
 // How the latest visit went, if there has been one.

@@ -50,6 +50,13 @@
 .moons li { display: grid; place-items: center; width: 2.5rem; height: 2.5rem; margin: 0; border-radius: 50%; background: #f1e5cd; color: var(--faded); font-weight: 700; }
 .moons .risen { background: #27326b; color: #fff3c9; }
 
+.visits { display: grid; grid-auto-flow: column; grid-auto-columns: minmax(0, 1fr); padding: 0; list-style: none; }
+.visits li { display: flex; flex-direction: column; align-items: center; margin: 0; }
+.visits .portrait { width: 2rem; }
+.page .outcome { color: var(--faded); font: 600 .8rem var(--font-sans); white-space: nowrap; }
+.page .outcome.pleased { color: #2f6b45; }
+.page .visits .outcome { font-size: .66rem; font-weight: 400; letter-spacing: -.03em; }
+
 .goal { display: flex; align-items: baseline; justify-content: space-between; gap: .6rem; padding: .5rem .7rem; border-radius: 8px; background: #fdeec4; }
 .goal small { white-space: nowrap; }
 .story details { padding: 0; border: 0; }

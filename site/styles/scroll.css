@@ -19,6 +19,17 @@ dialog.scroll { width: min(54rem, 100vw - 1.5rem); max-width: none; background: 
 :is(.rules, .wants) b { display: block; }
 .scroll h3 { padding-top: .7rem; border-top: 1px solid var(--rule); }
 
+.calendar { display: grid; grid-template-columns: repeat(auto-fit, minmax(8.6rem, 1fr)); gap: .6rem; padding: 0; list-style: none; }
+.calendar > li { display: grid; grid-row: span 4; grid-template-rows: subgrid; margin: 0; padding: .6rem; border-radius: 12px; background: #f4ead6; font-size: .85rem; line-height: 1.25; }
+.calendar > [aria-current="true"] { box-shadow: inset 0 0 0 2px var(--gold); }
+.scroll .calendar h3 { display: flex; flex-wrap: wrap; align-items: baseline; justify-content: space-between; margin: 0; padding: 0; border: 0; font-size: 1rem; }
+.meeting { display: flex; justify-content: center; gap: .2rem; }
+.meeting .portrait { width: 3.6rem; }
+.calendar p { margin: 0; text-align: center; }
+.calendar p :is(b, small) { display: block; }
+.calendar p small { font-size: .75rem; font-weight: 400; }
+.calendar .pictured { align-content: start; margin: 0; padding-top: .5rem; border-top: 1px solid var(--rule); }
+
 dialog.scroll:has(.chooser) { width: min(26rem, 100vw - 1.5rem); }
 .chooser { display: grid; grid-template-columns: minmax(0, 1fr) auto; gap: .5rem; }
 .chooser button { align-self: end; }

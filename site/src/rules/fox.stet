@@ -1,17 +1,30 @@
 // The fox is the player's rival. She's quick but greedy, and never thinks past her next tile.
 import ./game { Game, Move }
+import ./guests { gift, is_pleased }
+import ./land { Tile }
 import ./needs { total_joy }
 
-// The move that brings the most joy right now, or none if no tile can be placed.
+// She seats the guest before her last tile. Returns none if nothing can be placed.
 pub fn best_move(game: Game) -> Move? {
+  if game.hand.size == 1
+      and game.waiting is some(guest)
+      and best_of(game, [Tile.guest(guest)]) is some(seating) {
+    return seating
+  }
+
+  best_of(game, game.hand)
+}
+
+// The move that brings the most joy right now, counting a pleased guest's gift as joy.
+fn best_of(game: Game, tiles: [Tile]) -> Move? {
   var best: Move? = none
   var most_joy = -1
-  for at, tile in game.hand {
-    if game.hand[..at].has(tile) { continue }
+  for at, tile in tiles {
+    if tiles[..at].has(tile) { continue }
     for spot in game.village.spots_for(tile) {
       var village = copy game.village
       _ = village.place(tile, spot) catch _ { panic("the village offered this spot") }
-      joy = total_joy(village.land)
+      joy = total_joy(village.land) + if is_pleased(village.land) { gift } else { 0 }
       if joy > most_joy { (best, most_joy) = (Move.place(tile, spot), joy) }
     }
   }

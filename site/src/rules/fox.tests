@@ -1,4 +1,5 @@
-import ./land { Tile, read_map }
+import ./guests { Visit }
+import ./land { read_map }
 import ./valley
 
 test "the fox picks the tile and the spot that bring the most joy" {
@@ -10,7 +11,7 @@ test "the fox picks the tile and the spot that bring the most joy" {
 
 test "the fox plays a whole festival" {
   game = play_out(valley.festival(1))
-  expect game.nights.size == 5 and game.turns.size == 25
+  expect game.nights.size == 5 and game.turns.size == 30
 }
 
 test "the fox finishes the festival in any valley" (number: Int) {
@@ -20,5 +21,25 @@ test "the fox finishes the festival in any valley" (number: Int) {
 }
 
 test "the fox's scores stay the ones that players are trying to beat" {
-  expect [1, 2, 7].map(number => play_out(valley.festival(number)).score()) == [392, 383, 477]
+  games = [1, 2, 7, 12].map(number => play_out(valley.festival(number)))
+  expect games.map(game => game.score()) == [460, 513, 525, 437]
+  expect games[0].visits == [Visit.pleased] + List.filled(4, Visit.disappointed)
+  expect not games[3].visits.has(:pleased)
+}
+
+test "without guests, the fox scores what she did before they came" {
+  games = [1, 2, 7, 12].map(number => valley.festival(number))
+  expect games.map(game => play_out(Game(game.village.land, game.supply)).score())
+    == [392, 383, 477, 422]
+}
+
+test "the fox seats each guest just before her last tile" {
+  for at, turn in play_out(valley.festival(1)).turns {
+    expect (turn.tile is :guest(_)) == (at % 6 == 4)
+  }
+}
+
+test "the fox lets a guest pass by if there's no meadow for it" {
+  game = Game(read_map(" H ~"), :carts([[Tile.tanuki]]), guests: guests.coming_to(1))
+  expect play_out(game).visits == [:passed_by]
 }

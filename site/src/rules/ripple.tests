@@ -2,6 +2,7 @@
 import json
 import random
 import ./forms { Form }
+import ./fox
 import ./game { Game, Move }
 import ./guests { Visit }
 import ./land { Tile, read_map }
@@ -213,6 +214,19 @@ test "a whole festival agrees with the slow model" (number: u16, seed: u32) {
   set_time_limit(120s)
   game = valley.festival(number)
   compare_game(game, random_moves(game, seed))
+}
+
+// A random game seldom pleases a guest, and she often does.
+test "the fox's festivals agree with the slow model" {
+  start = valley.festival(each(1..16))
+  var game = copy start, moves = List<Move>()
+  while not game.is_over() {
+    move = fox.best_move(game) else Move.dawn
+    expect game.play(move)
+    moves.push(move)
+  }
+
+  compare_game(start, moves)
 }
 
 test "a valley that's built on until it's full agrees with the slow model" (
