@@ -1,7 +1,6 @@
 // The map, drawn from the back row to the front.
 import ./art/ground { Fades, Terrain, Woods, move_to, outline, x_of, y_of }
 import ./art/portrait { Figure }
-import ./art/travelers { Mood }
 import ./bubbles { Bubble }
 import ./forecast
 import ./marks { Ripple, Smoke }
@@ -94,11 +93,9 @@ view Occupant(spot: Spot) {
 
 // This is drawn afresh whenever the piece changes, which plays its entrance again.
 view Standing(piece: Piece, is_hidden: Bool) {
-  mood: Mood = if session.is_guest_pleased { :pleased } else { :hopeful }
-
   <g class.outgoing={is_hidden} transform="translate(0 18)">
     <ellipse class="shadow" cy="2" rx="36" ry="10"/>
-    <g class="entrance"><Figure piece={piece} mood={mood}/></g>
+    <g class="entrance"><Figure piece={piece} is_pleased={session.is_guest_pleased}/></g>
     if piece is :tanuki(_) { <Smoke/> }
   </g>
 }

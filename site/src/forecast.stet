@@ -1,21 +1,24 @@
 // Shows what would happen if the tile in hand went where the player is pointing.
-import ./art/ground { move_to }
+import ./art/ground { move_to, x_of, y_of }
 import ./art/portrait { Figure }
 import ./marks { Number }
 import ./pointer
-import ./rules/game { Turn }
+import ./rules/game { Game }
 import ./rules/grid { Spot }
+import ./rules/guests { is_pleased }
 import ./rules/land { Piece }
+import ./rules/outlook { Outlook }
 import ./session
 import ./words
 
 // It's the real turn, played on a copy of the game, so it can't disagree with what follows.
-pub live turn = foresee()
+live next = foresee()
+pub live turn = @next?.turns.last()
+live would_please = @next is some(after) and is_pleased(after.village.land)
 
-fn foresee() -> Turn? {
+fn foresee() -> Game? {
   if not session.is_settled { return none }
-  next = try session.game.after(:place(try session.tile, try pointer.spot))
-  next.turns.last()
+  session.game.after(:place(try session.tile, try pointer.spot))
 }
 
 // The piece that would be new or different at this spot.
@@ -25,11 +28,15 @@ pub fn ghost_at(spot: Spot) -> Piece? {
     return Piece.tanuki(change.to)
   }
 
+  plot = session.land[spot]
+  if plot.has_guest() and @would_please != session.is_guest_pleased { return plot.piece }
   if spot == coming.spot { coming.tile.piece() } else { none }
 }
 
 pub view Ghost(piece: Piece) {
-  <g class="ghost-piece" transform="translate(0 12)"><Figure piece={piece}/></g>
+  <g class="ghost-piece" transform="translate(0 12)">
+    <Figure piece={piece} is_pleased={@would_please}/>
+  </g>
 }
 
 pub view Marks() {
@@ -48,6 +55,22 @@ pub view Marks() {
     <g class="promise" class.loss={coming.joy_gained < 0}>
       <rect x="-32" width="64" height="21" rx="10.5"/>
       <text y="15.5" font-size="16">"{words.signed(coming.joy_gained)} joy"</text>
+    </g>
+  </g>
+  if @next is some(after) and outlook.between(session.game, after) is some(news) {
+    <GuestNews news={news}/>
+  }
+}
+
+// It hangs on the cliffs under the map, where it covers nothing and is just above the hand.
+view GuestNews(news: Outlook) {
+  last = session.spots.last() else return
+  center = session.spots.sum(x_of) / session.spots.size
+
+  <g transform="translate({center} {y_of(last) + 44})">
+    <g class="outlook {news.name}">
+      <rect x="-200" width="400" height="26" rx="13"/>
+      <text y="19" font-size="17">{words.outlook_told(news)}</text>
     </g>
   </g>
 }

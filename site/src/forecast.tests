@@ -1,5 +1,7 @@
 import test_tabs { BrowserTab, css, wait }
-import ./helpers { open_festival, open_quietly, piece_at, place, plot }
+import ./helpers {
+  open_festival, open_quietly, open_valley_seven, open_with_pleased_guest, piece_at, place, plot,
+}
 
 with test_tabs
 
@@ -74,4 +76,60 @@ test "on a phone the joy label's text is at least 11 pixels, and stays on the sc
     scale = label.width / units(tab, ".promise rect", "width")
     expect units(tab, ".promise text", "font-size") * scale >= 11.0
   }
+}
+
+fn guest_news(tab: BrowserTab, tile: Str, name: Str) -> Text? {
+  tab.click(css(".tile[aria-label='{tile}']"))
+  tab.hover(plot(name))
+  expect tab.count(css(".promise")) == 1
+  tab.texts(css(".board .outlook")).first()
+}
+
+test "the forecast says when seating the guest would please it" {
+  tab = open_valley_seven()
+  place(tab, "Tanuki", "D6")
+  wait(3s)
+  expect guest_news(tab, "Guest", "D5") == "The guest would be pleased."
+  expect tab.count(css(".ghost-piece .traveler.pleased")) == 1
+  expect guest_news(tab, "Guest", "B2") is none
+  expect tab.count(css(".ghost-piece .traveler.hopeful")) == 1
+
+  // A move that leaves it pleased is no news.
+  place(tab, "Guest", "D5")
+  wait(3s)
+  expect guest_news(tab, "Tanuki", "E6") is none
+}
+
+test "the forecast says when a tile would please the seated guest, or stop pleasing it" {
+  tab = open_valley_seven()
+  place(tab, "Guest", "D5")
+  wait(3s)
+  expect guest_news(tab, "Tanuki", "D6") == "The guest would be pleased."
+  expect tab.count(css("[data-spot=D5] .ghost-piece .pleased")) == 1
+  tab.click(plot("D6"))
+  wait(3s)
+  expect guest_news(tab, "Footbridge", "E7") == "The guest would no longer be pleased."
+  expect tab.count(css("[data-spot=D5] .ghost-piece .hopeful")) == 1
+}
+
+test "the forecast for the day's last move says whether there would be a gift" {
+  tab = open_with_pleased_guest()
+  expect guest_news(tab, "Footbridge", "E1") == "The guest would be pleased: +30."
+  expect guest_news(tab, "Footbridge", "E7") == "The guest would no longer be pleased."
+}
+
+test "the forecast warns that a waiting guest would pass by, which costs nothing" {
+  tab = open_festival()
+  for name in ["B5", "C6", "D4"] { place(tab, "Tanuki", name) }
+  wait(5s)
+  expect guest_news(tab, "House", "D5") is none
+  tab.click(plot("D5"))
+  place(tab, "Guest", "F1")
+  wait(5s)
+  expect guest_news(tab, "Kettle", "F6") == "The guest would be disappointed."
+  tab.click("Undo")
+  expect guest_news(tab, "Kettle", "F6") == "Last tile! The guest would pass by."
+  tab.click(plot("F6"))
+  wait(5s)
+  expect tab.texts(css(".figures dd")) == ["24", "15", "0", "39"]
 }

@@ -5,6 +5,7 @@ import ./rules/grid { Spot }
 import ./rules/guests { Guest, Visit }
 import ./rules/land { Ground, Land, Plot, Tile }
 import ./rules/needs { Service }
+import ./rules/outlook { Outlook }
 import ./rules/ripple { Change }
 import ./rules/tales { Goal }
 
@@ -128,6 +129,16 @@ pub fn dance_told(land: Land) -> Text {
     0 => "The village sleeps, with no tanuki to dance."
     1 => "The disguise drops, and one tanuki drums on its belly."
     count => "The disguises drop, and {count} tanuki drum on their bellies."
+  }
+}
+
+pub fn outlook_told(news: Outlook) -> Text {
+  match news {
+    :pleased => "The guest would be pleased."
+    :no_longer_pleased => "The guest would no longer be pleased."
+    :gives_gift => "The guest would be pleased: +{guests.gift}."
+    :disappointed => "The guest would be disappointed."
+    :passes_by => "Last tile! The guest would pass by."
   }
 }
 

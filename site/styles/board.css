@@ -43,3 +43,6 @@
 .promise.loss rect { fill: #a32f2f; }
 .promise text { fill: #fff; }
 .plot:focus-visible { stroke: var(--primary); stroke-width: 8; }
+.outlook rect { fill: #a32f2f; stroke: var(--washi); }
+.outlook:is(.pleased, .gives_gift) rect { fill: #2f6b45; }
+.outlook text { fill: #fff; }

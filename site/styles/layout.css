@@ -49,7 +49,7 @@
   .page .tray { flex-wrap: wrap; gap: .5rem; }
   .page .bubble { scale: 1.2; }
   .page .board .plot-name { font-size: 18px; }
-  .page .promise { scale: 1.6; }
+  .page :is(.promise, .outlook) { scale: 1.6; }
   .page .hand { gap: .3rem; }
   .page .hand:has(> :nth-child(5)) { flex-wrap: wrap; row-gap: .7rem; }
   .page .tile { width: 4.6rem; flex-basis: 4.6rem; padding: .3rem 0; font-size: .68rem; }
@@ -69,7 +69,7 @@
   .journal > .tale { order: 0; }
   .stage { order: 1; margin-inline: -.6rem; }
   .page .board { max-height: 62dvh; }
-  .page .tray { order: 1; min-height: 6rem; }
+  .page .tray { order: 1; min-height: 6rem; margin-top: .7rem; }
 }
 
 /* On a phone that's on its side the map takes the whole height, and the hand goes under the notes. */

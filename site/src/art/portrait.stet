@@ -1,14 +1,14 @@
 import ../rules/land { Piece }
 import ./buildings { Building }
 import ./tanuki { Tanuki }
-import ./travelers { Mood, Wayfarer }
+import ./travelers { Wayfarer }
 
-// Only a guest has a mood.
-pub view Figure(piece: Piece, mood: Mood = :hopeful) {
+// Only a guest can look pleased.
+pub view Figure(piece: Piece, is_pleased: Bool = false) {
   match piece {
     :building(form) => <Building form={form}/>
     :tanuki(shape) => <Tanuki shape={shape}/>
-    :guest(guest) => <Wayfarer traveler={guest.traveler} mood={mood}/>
+    :guest(guest) => <Wayfarer traveler={guest.traveler} mood={if is_pleased { :pleased } else { :hopeful }}/>
   }
 }
 
