@@ -1,6 +1,7 @@
 // The thought bubbles that show what each piece wishes for.
 import ./art/buildings { Building }
 import ./art/ground { move_to }
+import ./forecast
 import ./pointer
 import ./rules/forms { Form }
 import ./rules/grid { Spot }
@@ -21,6 +22,9 @@ fn would_listen(plot: Plot) -> Bool {
 
 // The neighbors of that tanuki show what they ask of it, and everyone else shows their own wish.
 pub view Bubble(spot: Spot) {
+  // A hybrid wishes for nothing, and neither does one that's only foretold.
+  if forecast.ghost_at(spot) is some(:tanuki([_, _, ..])) { return }
+
   if @listener is some(listener) and grid.distance(listener, spot) == 1 {
     if needs.request(session.land, spot, listener) is some(form) {
       <Thought spot={spot} form={form} is_vote={true}/>

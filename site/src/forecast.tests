@@ -34,6 +34,18 @@ test "a tile that would start a quarrel shows the joy that it costs" {
   expect tab.texts(css(".promise")) == ["−4 joy"] and tab.count(css(".ghost-piece .hybrid")) == 1
 }
 
+test "a tanuki that would become a hybrid shows no bubble, for a vote or a wish" {
+  (tile, name) = each(("Tanuki", "C3"), ("House", "B3"))
+  tab = open_festival()
+  place(tab, "Tanuki", "C4")
+  wait(2s)
+  tab.click(css(".tile[aria-label='{tile}']"))
+  expect tab.count(css("[data-wish^=C4]")) == 1
+  tab.hover(plot(name))
+  expect tab.count(css("[data-spot=C4] .ghost-piece .hybrid")) == 1
+  expect tab.count(css("[data-wish^=C4]")) == 0 and tab.count(css("[data-wish^=C5]")) == 1
+}
+
 test "nothing is foretold until the last ripple has been shown" {
   tab = open_festival()
   place(tab, "Tanuki", "C4")
