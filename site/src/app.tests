@@ -1,5 +1,5 @@
 import test_tabs { BrowserTab, css, wait }
-import ./helpers { open_festival, piece_at, place, plot }
+import ./helpers { open_festival, open_with_pleased_guest, piece_at, place, plot }
 import ./rules/saves { three_games }
 
 with test_tabs
@@ -36,6 +36,40 @@ test "on a phone that's on its side, the whole map, the hand and Undo fit withou
 
   tab.click("Call the night")
   expect_on_screen(tab, ".plot, .banner, .tray > button", 844.0, 390.0)
+}
+
+test "on a phone, either way up, the guest and the warning that it would pass by are in sight" {
+  (width, height) = each((375, 667), (844, 390))
+  tab = open_festival()
+  tab.resize(width, height)
+  for parts in [".plot", ".hand .tile", ".tile.guest", ".sought", ".tray > .round"] {
+    expect_on_screen(tab, parts, F64(width), F64(height))
+  }
+
+  for name in ["B5", "C6", "D4"] { place(tab, "Tanuki", name) }
+  place(tab, "House", "D5")
+  wait(10s)
+  tab.hover(plot("F6"))
+  for parts in [".masthead", ".outlook"] { expect_on_screen(tab, parts, F64(width), F64(height)) }
+
+  // Nothing covers it, and its words fit on it.
+  label = tab.bounding_box(css(".outlook rect"))
+  expect not tab.bounding_boxes(css(".tile, .sought, .promise, .bubble"))
+    .any(box => box.overlaps(label))
+  text = tab.bounding_box(css(".outlook text"))
+  expect text.width < label.width and text.height >= 12.0
+}
+
+test "the banner that tells of the visit fits on the screen, with the map and Undo" {
+  tab = open_with_pleased_guest()
+  place(tab, "Footbridge", "E7")
+  wait(5s)
+  for (width, height) in [(375, 667), (900, 700), (844, 390)] {
+    tab.resize(width, height)
+    expect_on_screen(tab, ".plot, .banner, .tray > button", F64(width), F64(height))
+  }
+
+  expect not tab.bounding_box(css(".figures")).overlaps(tab.bounding_box(css(".tray")))
 }
 
 test "a tile goes from the hand to the map, and Undo brings it back" {

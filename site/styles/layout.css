@@ -21,7 +21,7 @@
 .game {
   display: grid;
   height: 100%;
-  grid-template: "stage journal" minmax(0, 1fr) "tray journal" 8.5rem / minmax(0, 1fr) 22rem;
+  grid-template: "stage journal" minmax(0, 1fr) "tray journal" minmax(8.5rem, auto) / minmax(0, 1fr) 22rem;
   gap: 0 1.25rem;
   padding: 0 1.5rem 1rem;
 }
@@ -87,6 +87,8 @@
   .page .note { padding: .6rem .8rem; font-size: .82rem; }
   .page .tray { gap: .4rem .3rem; padding-top: .3rem; }
   .page .note h2 { font-size: 1.1rem; }
+  /* The festival's figures come before its explanation, so that the night's banner doesn't hide them. */
+  .story:has(.moons) > h2 + p { order: 1; }
   .page .note.banner { flex-wrap: nowrap; }
   .page .banner button { flex: none; }
   .page .hand { display: contents; }

@@ -42,7 +42,7 @@
   color: var(--washi);
 }
 
-.tile.guest { flex-shrink: 0; border-style: dashed; }
+.tile.guest { border-style: dashed; }
 
 .sought {
   position: absolute;
