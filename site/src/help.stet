@@ -4,6 +4,7 @@ import ./art/portrait { Portrait }
 import ./keys
 import ./rules/forms { Form }
 import ./rules/game { applause_per_change }
+import ./rules/guests { Guest, gift }
 import ./rules/land { Piece }
 import ./rules/needs { Service }
 import ./scroll { Scroll }
@@ -26,6 +27,15 @@ pub view Help(on.close) {
       </Rule>
       <Rule piece={:tanuki([:lantern])} title="Applause is for what your tile did.">
         "At the festival, each of the tile's own changes after the first earns {applause_per_change} applause. If a tanuki would have changed to that same shape with the plot left empty, the change would have happened anyway. It's marked, and earns nothing."
+      </Rule>
+      <Rule
+        piece={:guest(Guest { traveler: :pilgrim, seeks: :house_kettle })}
+        title="Each festival day, a guest comes to see a hybrid."
+      >
+        "Seat it like a tile, on an empty meadow. It wants its hybrid's two forms, in the order below, and votes and brings joy as a building does. If it's still waiting when night falls, it passes by at no cost. Open “Guests and carts” to see who's coming."
+      </Rule>
+      <Rule piece={:tanuki([:house, :kettle])} title="A pleased guest gives a gift.">
+        "It's pleased while a neighbor is exactly its hybrid, with no third part. If it's pleased at dusk, after the last ripple, it adds {gift} to your score. At dawn it leaves, and no tanuki changes until your next turn."
       </Rule>
     </ul>
     <h3>"Who wants what"</h3>

@@ -52,3 +52,16 @@ test "the help gives the rule for applause" {
     "with the plot left empty, the change would have happened anyway",
   )
 }
+
+test "the help gives the rules for guests" {
+  tab = open_festival()
+  tab.click("How to play")
+  for rule in [
+    "Seat it like a tile, on an empty meadow",
+    "it passes by at no cost",
+    "If it's pleased at dusk, after the last ripple, it adds 30",
+    "At dawn it leaves",
+  ] {
+    expect tab.has_text(css(".rules"), rule)
+  }
+}
