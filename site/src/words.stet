@@ -53,7 +53,7 @@ pub fn plot_label(plot: Plot, spot: Spot, is_night: Bool) -> Text {
 
 // Why a tile can't go on an empty plot.
 pub table refusal(tile: Tile, ground: Ground) -> Str {
-  :guest(_) | _ => "A guest has to sit on a meadow."
+  :guest(_)          | _      => "A guest has to sit on a meadow."
   _                  | :woods => "The woods are too thick to build in."
   :building(:bridge) | _      => "A footbridge has to go on the stream."
   _                  | _      => "Only a footbridge or a tanuki can go on the stream."
@@ -143,9 +143,9 @@ pub fn outlook_told(news: Outlook) -> Text {
 }
 
 pub table visit_name(visit: Visit) -> Str {
-  :pleased => "Pleased"
+  :pleased      => "Pleased"
   :disappointed => "Disappointed"
-  :passed_by => "Passed by"
+  :passed_by    => "Passed by"
 }
 
 // How the latest visit went, if there has been one.

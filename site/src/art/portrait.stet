@@ -8,7 +8,10 @@ pub view Figure(piece: Piece, is_pleased: Bool = false) {
   match piece {
     :building(form) => <Building form={form}/>
     :tanuki(shape) => <Tanuki shape={shape}/>
-    :guest(guest) => <Wayfarer traveler={guest.traveler} mood={if is_pleased { :pleased } else { :hopeful }}/>
+    :guest(guest) => <Wayfarer
+      traveler={guest.traveler}
+      mood={if is_pleased { :pleased } else { :hopeful }}
+    />
   }
 }
 

@@ -38,6 +38,11 @@ spec fn applause_due(turn: Turn) -> Int {
   if own > 1 { 5 * (own - 1) } else { 0 }
 }
 
+spec fn visit_due(land: Land) -> Visit {
+  if any spot: Spot { sees_its_hybrid(land, spot) } { return :pleased }
+  if any spot: Spot { land[spot].piece is some(:guest(_)) } { :disappointed } else { :passed_by }
+}
+
 // An endless supply never runs out, so the player says when night falls.
 pub type Supply = carts(List<List<Tile>>) | endless
 
@@ -61,8 +66,31 @@ pub type Game {
       @village.land[change.spot].piece == Piece.tanuki(change.to)
     }
   }
+  // No guest is ever on the map but the day's own, in one place, and it isn't waiting as well.
+  claim every spot: Spot {
+    if @village.land[spot].piece is some(:guest(guest)) {
+      @guests.get(if @is_night { @nights.size - 1 } else { @nights.size }) == guest
+        and @waiting is none
+        and every other: Spot { other == spot or not @village.land[other].has_guest() }
+    }
+  }
+  // By day, that guest is either waiting or seated. No other can come in a cart.
+  claim if @waiting is some(guest) { not @is_night and @guests.get(@nights.size) == guest }
+  claim if not @is_night and @nights.size < @guests.size and @waiting is none {
+    any spot: Spot { @village.land[spot].has_guest() }
+  }
+  claim has_no_guest(@hand)
+    and if @supply is :carts(carts) {
+      every cart in carts { has_no_guest(cart) }
+    }
+  // Each guest's visit ends once, on its own night.
+  claim @visits.size == min(@nights.size, @guests.size)
+
+fn has_no_guest(tiles: [Tile]) -> Bool { tiles.all(tile => tile is not :guest(_)) }
 
 pub fn Game.new(take land: Land, take supply: Supply, take guests: List<Guest> = []) -> Game {
+  require not land.any(plot => plot.has_guest())
+  require if supply is :carts(carts) { carts.all(cart => has_no_guest(cart)) }
   claim result.village.land == old land and result.supply == old supply
   claim result.turns.is_empty() and result.nights.is_empty() and not result.is_night
   claim if old supply is :carts([first, ..]) { result.hand == first }
@@ -213,7 +241,7 @@ pub fn Game.play(edit self, move: Move) -> Bool {
       (:place(:guest(_), _), _) => @hand == old @hand
       (:place(tile, _), :carts(_)) => is_permutation(@hand + [tile], old @hand)
       (:dawn, :carts(carts)) => @hand == carts[old @nights.size]
-      (:dawn, :endless) => every tile: Tile { @hand.has(tile) }
+      (:dawn, :endless) => every tile: Tile { @hand.has(tile) == (tile is not :guest(_)) }
       else => @hand == old @hand
     }
   }
@@ -228,6 +256,25 @@ pub fn Game.play(edit self, move: Move) -> Bool {
   claim if result {
     @nights == if @is_night { old @nights + [total_joy(@village.land)] } else { old @nights }
   }
+
+  // Each dawn brings that day's guest, who waits until it's seated or night falls.
+  claim @guests == old @guests
+  claim if result {
+    match move {
+      _ if @is_night => @waiting is none
+      :place(:guest(_), _) => @waiting is none
+      :dawn => @waiting == @guests.get(@nights.size)
+      else => @waiting == old @waiting
+    }
+  }
+
+  // A visit is judged only as night falls, on the village as the last ripple left it.
+  claim @visits
+    == if result and @is_night and old @nights.size < @guests.size {
+      old @visits + [visit_due(@village.land)]
+    } else {
+      old @visits
+    }
 
   if not @allows(move) { return false }
   match move {
@@ -251,6 +298,8 @@ pub fn Game.play(edit self, move: Move) -> Bool {
 }
 
 fn Game.place(edit self, tile: Tile, spot: Spot) {
+  proved require @allows(:place(tile, spot))
+
   // Game.play claims this too, and its proof is quick with this to go on.
   claim @turns.last() is some(turn) and every change in turn.changes {
     turn.anyway.has(change) == happens_anyway(old @village.land, spot, change)
@@ -267,6 +316,8 @@ fn Game.place(edit self, tile: Tile, spot: Spot) {
 }
 
 fn Game.fall_night(edit self) {
+  proved require not @is_night
+
   if @nights.size < @guests.size {
     @visits.push(
       if @waiting is not none {
@@ -281,7 +332,7 @@ fn Game.fall_night(edit self) {
 
   @waiting = none
   @is_night = true
-  @nights.push(@joy())
+  @nights.push(total_joy(@village.land))
 }
 
 // The game as it would be after this move, or none if the move isn't allowed.
@@ -301,6 +352,30 @@ pub proof fn applause_is_earned(before: Game, after: Game, turn: Turn) {
   spec own =
     turn.changes.count(change => not happens_anyway(before.village.land, turn.spot, change))
   claim after.applause() == before.applause() + if own > 1 { 5 * (own - 1) } else { 0 }
+}
+
+// A gift is paid exactly when a guest is pleased as a night falls, and then it's one gift of 30.
+pub proof fn gift_is_earned(before: Game, move: Move, after: Game) {
+  require before.after(move) == after
+
+  spec is_earned = after.nights.size > before.nights.size
+    and any spot: Spot { sees_its_hybrid(after.village.land, spot) }
+  claim gifts_from(after.visits) == gifts_from(before.visits) + if is_earned { 30 } else { 0 }
+}
+
+// A guest stays as it is from its seating until dawn, and nothing else is ever taken off the map.
+pub proof fn only_a_guest_leaves(before: Game, move: Move, after: Game, spot: Spot) {
+  require before.after(move) == after
+
+  spec now = after.village.land[spot].piece
+  claim match before.village.land[spot].piece {
+    some(:guest(guest)) => if move == :dawn { now is none } else { now == Piece.guest(guest) }
+    some(:building(form)) => now == Piece.building(form)
+    some(:tanuki(_)) => now is some(:tanuki(_))
+    none => if now is some(:guest(guest)) {
+      move == :place(:guest(guest), spot) and before.waiting == guest
+    }
+  }
 }
 
 // The land partway through the latest turn, with its last few changes still to come.

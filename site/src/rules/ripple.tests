@@ -216,6 +216,22 @@ test "a whole festival agrees with the slow model" (number: u16, seed: u32) {
   compare_game(game, random_moves(game, seed))
 }
 
+test "a festival whose guests all pass by is the one that it would be without them" (
+  number: u16,
+  seed: u32,
+) {
+  set_time_limit(120s)
+  var game = valley.festival(number)
+  var plain = Game(game.village.land, game.supply)
+  for move in random_moves(plain, seed) {
+    expect game.play(move) and plain.play(move)
+    expect (game.village, game.hand, game.turns) == (plain.village, plain.hand, plain.turns)
+    expect (game.is_night, game.score()) == (plain.is_night, plain.score())
+  }
+
+  expect game.is_over()
+}
+
 // A random game seldom pleases a guest, and she often does.
 test "the fox's festivals agree with the slow model" {
   start = valley.festival(each(1..16))
