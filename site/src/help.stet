@@ -32,7 +32,7 @@ pub view Help(on.close) {
         piece={:guest(Guest { traveler: :pilgrim, seeks: :house_kettle })}
         title="Each festival day, a guest comes to see a hybrid."
       >
-        "Seat it like a tile, on an empty meadow. It wants its hybrid's two forms, in the order below, and votes and brings joy as a building does. If it's still waiting when night falls, it passes by at no cost. Open “Guests and carts” to see who's coming."
+        "Seat it like a tile, on an empty meadow. It wants its hybrid's two forms, in this order: house, kettle, well, footbridge, lantern, shrine. It votes and brings joy as a building does. If it's still waiting when night falls, it passes by at no cost. Open “Guests and carts” to see who's coming."
       </Rule>
       <Rule piece={:tanuki([:house, :kettle])} title="A pleased guest gives a gift.">
         "It's pleased while a neighbor is exactly its hybrid, with no third part. If it's pleased at dusk, after the last ripple, it adds {gift} to your score. At dawn it leaves, and no tanuki changes until your next turn."

@@ -55,7 +55,7 @@
 .visits .portrait { width: 2rem; }
 .page .outcome { color: var(--faded); font: 600 .8rem var(--font-sans); white-space: nowrap; }
 .page .outcome.pleased { color: #2f6b45; }
-.page .visits .outcome { font-size: .66rem; font-weight: 400; letter-spacing: -.03em; }
+.page .visits .outcome { max-width: 100%; overflow: hidden; font-size: .66rem; font-weight: 400; letter-spacing: -.03em; text-overflow: ellipsis; }
 
 .goal { display: flex; align-items: baseline; justify-content: space-between; gap: .6rem; padding: .5rem .7rem; border-radius: 8px; background: #fdeec4; }
 .goal small { white-space: nowrap; }
