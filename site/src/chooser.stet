@@ -36,14 +36,12 @@ pub view Chooser(on.choose: Int, on.close) {
 }
 
 view Bests(on.choose: Int) {
-  live bests = session.progress.bests_in_order()
-
   <h3>"Your best scores"</h3>
-  if @bests.is_empty() {
+  if session.bests.is_empty() {
     <p>"Finish a festival, and its valley will be listed here."</p>
   }
   <ul class="bests">
-    for (number, best) in @bests key number {
+    for (number, best) in session.bests key number {
       <li>
         <button on.click={on.choose(number)}>
           "Valley {number} " <small>"best {best}"</small>

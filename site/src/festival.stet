@@ -22,7 +22,9 @@ pub view Story() {
   <section class="note story">
     <p class="eyebrow">
       "Valley {@valley_number}"
-      if session.progress.best_scores.get(@valley_number) is some(best) { " · your best is {best}" }
+      if session.bests.first_where(((number, _)) => number == @valley_number) is some((_, best)) {
+        " · your best is {best}"
+      }
     </p>
     <h2>
       if session.is_night { "Night" } else { "Day" } " {session.game.day()} of {valley.days}"

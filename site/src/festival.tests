@@ -1,6 +1,7 @@
 import test_tabs { BrowserTab, css, wait }
-import ./helpers { act_out, open_festival, open_with_pleased_guest, piece_at, place }
+import ./helpers { act_out, open_festival, open_save, open_with_pleased_guest, piece_at, place }
 import ./rules/game { Move }
+import ./rules/saves { three_games }
 
 with test_tabs
 
@@ -138,4 +139,44 @@ test "copying the fox's moves ends in a tie with her, and then there's another v
   expect tab.is_visible("Valley 2") and figures(tab)[3] == "0" and tab.is_disabled("Undo")
   next_total = fox.play_out(valley.festival(2)).score()
   expect next_total != total and tab.texts(css(".fox-score")) == ["{next_total}"]
+}
+
+// Valley 12's last ripple has just begun, and the festival will end with 341.
+fn start_last_ripple(best_scores: Str) -> BrowserTab {
+  tab = open_save(three_games.replace("[[12,366]]", best_scores))
+  tab.click("Festival")
+  tab.click("Undo")
+  place(tab, "Lantern", "G6")
+  tab
+}
+
+test "a best score changes only as the last night is shown to fall" {
+  (saved, before, after) = each(
+    ("[]", "Valley 12", "Valley 12 · your best is 341"),
+    ("[[12,300]]", "Valley 12 · your best is 300", "Valley 12 · your best is 341"),
+    ("[[12,366]]", "Valley 12 · your best is 366", "Valley 12 · your best is 366"),
+  )
+  tab = start_last_ripple(saved)
+
+  // There are two changes, and then two seconds to look at them.
+  for _ in 0..7 {
+    expect tab.is_visible("Day 5 of 5") and tab.texts(css(".eyebrow")) == [before]
+    wait(450ms)
+  }
+
+  expect tab.is_visible("Night 5 of 5") and tab.texts(css(".eyebrow")) == [after]
+}
+
+test "the list of best scores doesn't give the score away either" {
+  tab = start_last_ripple("[[12,300],[3,400]]")
+  tab.click("Choose a valley")
+  expect tab.texts(css(".bests li")) == ["Valley 3 best 400", "Valley 12 best 300"]
+  wait(3s)
+  expect tab.texts(css(".bests li")) == ["Valley 3 best 400", "Valley 12 best 341"]
+}
+
+test "a best score isn't lost if the last ripple is cut short" {
+  tab = start_last_ripple("[]")
+  if each(true, false) { tab.reload() } else { tab.click("Undo") }
+  expect tab.is_visible("Valley 12 · your best is 341")
 }

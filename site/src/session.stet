@@ -64,6 +64,11 @@ pub live nights =
 // How the visits ended on those nights.
 pub live visits = @game.visits[..min(@nights.size, @game.visits.size)]
 
+// A best score is saved with the last tile, but mustn't give the score away before night falls.
+var bests_before_tile: List<(Int, Int)> = []
+pub live bests =
+  if @game.is_over() and not @is_night { @bests_before_tile } else { @progress.bests_in_order() }
+
 action show_ripple(coming: List<Change>) {
   restart if running
 
@@ -106,6 +111,7 @@ pub fn place_at(spot: Spot) {
   plot = @game.village.land[spot]
   if plot.piece is not none or @game.is_night { return }
   known = @progress.album.size
+  @bests_before_tile = @progress.bests_in_order()
   if make(:place(held, spot)) {
     announce_finds(known)
     show_ripple(@game.turns.last()?.changes else [])
