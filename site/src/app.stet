@@ -94,7 +94,7 @@ view Story() {
   match session.setup {
     :tale(which) => <tale.Story tale={which}/>
     :festival(_) => <festival.Story/>
-    :sandbox(number) => <sandbox.Story number={number}/>
+    :sandbox(number) | :carried(number, _) => <sandbox.Story number={number}/>
   }
 }
 
@@ -112,6 +112,6 @@ view Nightfall() {
   match session.setup {
     :tale(which) => <tale.Nightfall tale={which}/>
     :festival(_) => <festival.Nightfall/>
-    :sandbox(_) => <sandbox.Nightfall/>
+    :sandbox(_) | :carried(_, _) => <sandbox.Nightfall/>
   }
 }

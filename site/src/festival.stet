@@ -48,7 +48,7 @@ pub view Story() {
       }
     </ol>
     <Calendar/>
-    <Restart same={:festival(@valley_number)} another={@next_valley}/>
+    <Restart number={@valley_number}/>
   </section>
 }
 

@@ -2,22 +2,32 @@
 import widgets/dialog
 import ./chooser { Chooser }
 import ./rules/play { Setup }
+import ./rules/valley
 import ./session
 
-pub view Restart(same: Setup, another: Setup) {
+fn new_valley(number: Int) -> Setup {
+  if session.mode == :festival { :festival(number) } else { :sandbox(number) }
+}
+
+pub view Restart(number: Int) {
   var is_choosing = false
 
-  fn choose(number: Int) {
+  fn choose(chosen: Int) {
     @is_choosing = false
-    chosen: Setup = if same is :festival(_) { :festival(number) } else { :sandbox(number) }
-    if chosen != same { begin(chosen) }
+    if chosen != number { begin(new_valley(chosen)) }
   }
 
   <div class="restart">
-    <button class="ghost small" disabled={not session.play.can_undo()} on.click={begin(same)}>
+    <button
+      class="ghost small"
+      disabled={not session.play.can_undo()}
+      on.click={begin(session.setup)}
+    >
       "Start over"
     </button>
-    <button class="ghost small" on.click={begin(another)}>"Another valley"</button>
+    <button class="ghost small" on.click={begin(new_valley(valley.next_number(number)))}>
+      "Another valley"
+    </button>
     <button class="ghost small" on.click={@is_choosing = true}>"Choose a valley"</button>
   </div>
   if @is_choosing {
@@ -29,7 +39,7 @@ action begin(setup: Setup) {
   skip if running
 
   seen = copy session.play
-  if seen.can_undo() and not session.game.is_over() {
+  if seen.has_village() and not session.game.is_over() {
     is_sure = await dialog.confirm(
       "Leave this village?",
       detail: "What you've built here won't be kept.",

@@ -3,7 +3,6 @@ import icons { Icon }
 import ./banner { Banner }
 import ./restart { Restart }
 import ./rules/needs { total_joy }
-import ./rules/valley
 import ./session
 import ./words
 
@@ -12,6 +11,7 @@ pub view Story(number: Int) {
     <p class="eyebrow">"Valley {number}"</p>
     <h2>"Free build"</h2>
     <p>
+      if session.setup is :carried(_, _) { "This village came from the festival. " }
       "Build whatever you like, and call the night when you'd like to see a dance. How long a ripple can you start?"
     </p>
     <dl class="figures">
@@ -21,7 +21,7 @@ pub view Story(number: Int) {
     <button disabled={session.game.is_night} on.click={session.call_night()}>
       <Icon name={icons.moon}/>"Call the night"
     </button>
-    <Restart same={:sandbox(number)} another={:sandbox(valley.next_number(number))}/>
+    <Restart number={number}/>
   </section>
 }
 

@@ -66,8 +66,12 @@ pub live visits = @game.visits[..min(@nights.size, @game.visits.size)]
 
 // A best score is saved with the last tile, but mustn't give the score away before night falls.
 var bests_before_tile: List<(Int, Int)> = []
-pub live bests =
-  if @game.is_over() and not @is_night { @bests_before_tile } else { @progress.bests_in_order() }
+
+pub live bests = if @game.is_over() and not @is_night {
+  @bests_before_tile
+} else {
+  @progress.bests_in_order()
+}
 
 action show_ripple(coming: List<Change>) {
   restart if running

@@ -341,6 +341,13 @@ pub fn Game.after(self, move: Move) -> Game? {
   if next.play(move) { next } else { none }
 }
 
+// Free build in this game's village, on the morning after. It isn't a turn, so no tanuki changes.
+pub fn Game.carried_over(self) -> Game {
+  var village = copy @village
+  village.see_guest_off()
+  Game(village.land, :endless)
+}
+
 // A change that would have happened anyway never earns applause, and the tile's own do, after the
 // first. Game.play gives what's required.
 pub proof fn applause_is_earned(before: Game, after: Game, turn: Turn) {

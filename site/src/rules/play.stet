@@ -6,7 +6,9 @@ import ./land { Tile }
 import ./tales { Tale }
 import ./valley
 
-pub type Setup = tale(Tale) | festival(Int) | sandbox(Int)
+// A village that's carried over to free build has its valley's number and its own copy of the
+// festival's moves, which neither Undo nor any later festival can reach.
+pub type Setup = tale(Tale) | festival(Int) | sandbox(Int) | carried(Int, List<Move>)
 pub Setup is Json
 
 pub data Play { setup: Setup, moves: List<Move> = [] }
@@ -16,6 +18,7 @@ pub fn Setup.start(self) -> Game {
     :tale(tale) => tale.start()
     :festival(number) => valley.festival(number)
     :sandbox(number) => valley.sandbox(number)
+    :carried(number, moves) => replay(valley.festival(number), moves).carried_over()
   }
 }
 
@@ -29,17 +32,22 @@ spec fn replayed(start: Game, moves: [Move]) -> Game {
 spec fn tiles_in(moves: [Move]) -> Int { moves.count(move => move is :place(_, _)) }
 
 // Every move is checked again, so a list that someone has edited can't break a rule.
-pub fn Play.game(self) -> Game {
-  claim result == replayed(@setup.start(), @moves)
+fn replay(take game: Game, moves: [Move]) -> Game {
+  claim result == replayed(old game, moves)
 
-  var game = @setup.start()
-  for at, move in @moves {
-    invariant game == replayed(@setup.start(), @moves[..at])
+  for at, move in moves {
+    invariant game == replayed(old game, moves[..at])
 
     _ = game.play(move)
   }
 
   game
+}
+
+pub fn Play.game(self) -> Game {
+  claim result == replayed(@setup.start(), @moves)
+
+  replay(@setup.start(), @moves)
 }
 
 // Returns the game after the move, or none if the move isn't allowed.
@@ -64,6 +72,9 @@ pub fn Play.can_undo(self) -> Bool {
 
   @moves.any(move => move is :place(_, _))
 }
+
+// Whether it holds any of the player's tiles, which a village that's carried over does at once.
+pub fn Play.has_village(self) -> Bool { @can_undo() or @setup is :carried(_, _) }
 
 // Takes back the latest tile, and any dusk or dawn that has come since.
 pub fn Play.undo(edit self) {

@@ -13,9 +13,10 @@ pub table Mode | label: Str {
 }
 
 pub table mode_of(setup: Setup) -> Mode {
-  :tale(_)     => :tales
-  :festival(_) => :festival
-  :sandbox(_)  => :sandbox
+  :tale(_)       => :tales
+  :festival(_)   => :festival
+  :sandbox(_)    => :sandbox
+  :carried(_, _) => :sandbox
 }
 
 table first_setup(mode: Mode) -> Setup {
@@ -193,6 +194,6 @@ fn Progress.honor(edit self, game: Game) {
     :festival(number) => if game.is_over() {
       @best_scores[number] = max(game.score(), @best_scores.get(number) else 0)
     }
-    :sandbox(_) => {}
+    :sandbox(_) | :carried(_, _) => {}
   }
 }

@@ -7,6 +7,7 @@ import ./game { Game, Move }
 import ./guests { Visit }
 import ./land { Tile, read_map }
 import ./needs { total_joy }
+import ./play { Setup }
 import ./progress { Progress }
 import ./saves { three_games }
 import ./tales { Tale }
@@ -254,6 +255,20 @@ test "a valley that's built on until it's full agrees with the slow model" (
   moves = random_moves(game, seed)
   expect moves.count(move => move is :place(_, _)) == 39
   compare_game(game, moves)
+}
+
+test "a festival's village that's carried over and built on agrees with the slow model" (
+  number: u16,
+  seed: u32,
+) {
+  set_time_limit(120s)
+  var festival = valley.festival(number)
+  moves = random_moves(festival, seed)
+  for move in moves { expect festival.play(move) }
+  game = Setup.carried(number, moves).start()
+  expect cells_of(game.village.land)
+    == cells_of(festival.village.land).map(cell => Cell { ..cell, seeks: [] })
+  compare_game(game, random_moves(game, seed))
 }
 
 test "every tale agrees with the slow model" (tale: Tale, seed: u32) {

@@ -17,6 +17,9 @@ pub const three_games: Str = embed "saves/three-games.json"
 
 const tale_starts: Str = embed "saves/tale-starts.txt"
 
+// That festival's village in free build, with a lantern at E2 and a house at D4 built on since.
+pub const carried_village: Str = embed "saves/carried-village.json"
+
 fn load(text: Str) -> Progress {
   json.try_decode<Progress>(text) else panic("it can't be read")
 }
@@ -104,6 +107,13 @@ test "a saved free build is replayed as it was left" {
     -     H     w     K     K     h~    s     -
        -     ^     h     l     b~    ^     -     -
     """
+}
+
+test "a saved village that was carried over is replayed with what was built on it" {
+  progress = load(carried_village)
+  game = replay(progress.current)
+  expect game.joy() == 137 and game.turns.size == 2 and game.nights.is_empty()
+  expect json.encode(progress) == carried_village.trim()
 }
 
 test "a save keeps its honors, and is written back letter for letter" {
