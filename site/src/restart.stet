@@ -1,7 +1,7 @@
 // The buttons that give up a village, which ask first if there's anything to lose.
 import widgets/dialog
 import ./chooser { Chooser }
-import ./rules/play { Setup }
+import ./rules/play { Play, Setup }
 import ./rules/valley
 import ./session
 
@@ -58,4 +58,33 @@ task withdraw_question {
   restart on session.play
 
   begin.stop()
+}
+
+// Free build holds one village, so the festival's takes the place of any that's there.
+pub action keep_building() {
+  skip if running
+
+  (seen, replaced) = (copy session.play, copy session.shelved_free_build)
+  if replaced is some(other) and other.has_village() and not is_unchanged_copy(other, seen) {
+    is_sure = await dialog.confirm(
+      "Replace your village in Free build?",
+      detail: "This one would take its place, and what you've built there won't be kept.",
+      accept: "Replace it",
+      decline: "Stay",
+      is_destructive: true,
+    )
+    if not is_sure { return }
+  }
+
+  session.keep_building(seen, replaced)
+}
+
+fn is_unchanged_copy(free_build: Play, festival: Play) -> Bool {
+  festival.sequel() == free_build.setup and not free_build.can_undo()
+}
+
+task withdraw_replacement {
+  restart on session.play, session.shelved_free_build
+
+  keep_building.stop()
 }

@@ -1,12 +1,25 @@
-import test_tabs { BrowserTab, css }
-import ./helpers { open_save, piece_at }
-import ./rules/saves { carried_village }
+import json
+import test_tabs { BrowserTab, css, open_tab, wait }
+import ./helpers { act_out, open_quietly, open_save, piece_at, place }
+import ./rules/fox
+import ./rules/game { Move }
+import ./rules/grid
+import ./rules/play { Play }
+import ./rules/progress { Progress }
+import ./rules/saves { carried_village, three_games }
+import ./rules/valley
 
 with test_tabs
 
 fn figures(tab: BrowserTab) -> List<Text> { tab.texts(css(".figures dd")) }
 
 fn is_from_festival(tab: BrowserTab) -> Bool { tab.has_text(css(".story"), "festival") }
+
+fn choose(tab: BrowserTab, number: Int) {
+  tab.click("Choose a valley")
+  tab.type("Valley number", "{number}")
+  tab.click("Open")
+}
 
 test "Undo and Start over go back to the village that was carried over, and no further" {
   tab = open_save(carried_village)
@@ -25,12 +38,6 @@ test "a village that was carried over isn't left without asking, even with nothi
   expect tab.is_visible("Valley 13") and figures(tab) == ["0", "0"] and not is_from_festival(tab)
 }
 
-fn choose(tab: BrowserTab, number: Int) {
-  tab.click("Choose a valley")
-  tab.type("Valley number", "{number}")
-  tab.click("Open")
-}
-
 test "choosing the open valley keeps a village that was carried over, and any other is empty" {
   tab = open_save(carried_village)
   choose(tab, 12)
@@ -40,4 +47,203 @@ test "choosing the open valley keeps a village that was carried over, and any ot
   expect tab.is_visible("Valley 5") and figures(tab) == ["0", "0"]
   choose(tab, 12)
   expect tab.is_visible("Valley 12") and figures(tab) == ["0", "0"] and not is_from_festival(tab)
+}
+
+// What the page says of each plot on the map, such as "C4: Meadow".
+fn plots(tab: BrowserTab) -> List<Text> {
+  grid.all_spots
+    .map(spot => css("#plot-{spot}"))
+    .filter(target => tab.count(target) > 0)
+    .map(target => tab.attribute(target, "aria-label") else panic("a plot has a label"))
+}
+
+fn build(tab: BrowserTab, tile: Str, name: Str) {
+  place(tab, tile, name)
+  wait(10s)
+}
+
+const valley_twelve = [
+  [("Tanuki", "C3"), ("Tanuki", "C2"), ("Tanuki", "D7"), ("Kettle", "E6"), ("Footbridge", "D3")],
+  [("Shrine", "B5"), ("Tanuki", "F5"), ("Tanuki", "G3"), ("Tanuki", "C4"), ("Shrine", "A4")],
+  [("Tanuki", "B3"), ("Well", "B1"), ("Tanuki", "F3"), ("House", "F1"), ("Tanuki", "E4")],
+  [("Tanuki", "E5"), ("Tanuki", "B4"), ("Tanuki", "A3"), ("House", "F4"), ("House", "B2")],
+  [("Tanuki", "G5"), ("Tanuki", "F6"), ("Tanuki", "F2"), ("House", "C6"), ("Lantern", "G6")],
+]
+
+// Returns the plots as they were at dusk.
+fn play_valley_twelve(tab: BrowserTab) -> List<Text> {
+  tab.click("Festival")
+  choose(tab, 12)
+  for day, tiles in valley_twelve {
+    if day > 0 {
+      wait(10s)
+      expect tab.texts(css(".banner button")) == ["Greet the morning"]
+      tab.click("Greet the morning")
+    }
+
+    for (tile, name) in tiles { place(tab, tile, name) }
+  }
+
+  wait(2s)
+  expect not tab.is_visible("Keep building") and tab.texts(css(".eyebrow")) == ["Valley 12"]
+  at_dusk = plots(tab)
+  wait(1s)
+  at_dusk
+}
+
+fn expect_finished_festival(tab: BrowserTab) {
+  expect tab.is_visible("Night 5 of 5") and tab.is_visible("Valley 12 · your best is 341")
+  expect figures(tab) == ["116", "75", "0", "341"]
+  expect tab.texts(css(".banner button")) == ["Keep building", "Next valley"]
+}
+
+fn expect_as_carried_over(tab: BrowserTab, at_dusk: [Text]) {
+  expect tab.texts(css("[role=tab][aria-selected=true]")) == ["Free build"]
+  expect tab.is_visible("Valley 12") and is_from_festival(tab) and tab.count(css(".night")) == 0
+  expect plots(tab) == at_dusk and figures(tab) == ["116", "0"]
+  expect tab.count(css(".past")) == 0 and tab.count(css(".tile")) == 7 and tab.is_disabled("Undo")
+}
+
+test "a festival's village is carried over and built on, and neither game touches the other" {
+  set_time_limit(120s)
+  tab = open_quietly()
+  at_dusk = play_valley_twelve(tab)
+  expect_finished_festival(tab)
+  expect tab.is_visible("Album 11/15")
+
+  tab.click("Keep building")
+  expect_as_carried_over(tab, at_dusk)
+  expect tab.count(css(".board .entrance")) == 13 + 15
+  expect plots(tab).count(label => label.contains("Tanuki")) == 15
+  expect ["C2", "E4", "E5"].map(name => piece_at(tab, name))
+    == ["Tanuki as a shrine", "Tanuki as a lantern", "Tanuki as half house and half kettle"]
+  tab.reload()
+  expect_as_carried_over(tab, at_dusk)
+
+  build(tab, "Lantern", "E2")
+  expect tab.texts(css(".past li")) == [
+    "The lantern at E4 became a kettle.",
+    "The hybrid at E5 got stuck as half house and half well.",
+  ]
+  expect figures(tab) == ["128", "2"] and tab.is_visible("Album 12/15")
+  tab.click("Album")
+  expect tab.texts(css(".album .found b")).has("Damp Cottage")
+  tab.click("Close")
+  build(tab, "House", "D4")
+  expect piece_at(tab, "C4") == "Tanuki as a shrine" and figures(tab)[0] == "137"
+  built_on = plots(tab)
+  tab.click("Call the night")
+  expect tab.count(css(".board .dancer")) == 15
+  tab.click("Greet the morning")
+  tab.reload()
+  expect plots(tab) == built_on and figures(tab)[0] == "137"
+
+  tab.click("Festival")
+  expect_finished_festival(tab)
+  expect (piece_at(tab, "E2"), piece_at(tab, "D4")) == ("Meadow", "Meadow")
+  tab.click("Undo")
+  expect piece_at(tab, "G6") == "Meadow" and figures(tab)[0] == "108"
+  tab.click("Free build")
+  expect plots(tab) == built_on and figures(tab)[0] == "137"
+
+  tab.click("Festival")
+  build(tab, "Lantern", "G6")
+  tab.click("Next valley")
+  expect tab.is_visible("Valley 13") and tab.is_visible("Day 1 of 5")
+  tab.reload()
+  tab.click("Free build")
+  expect tab.is_visible("Valley 12") and plots(tab) == built_on and figures(tab)[0] == "137"
+
+  for button in ["Undo", "Undo"] { tab.click(button) }
+  expect_as_carried_over(tab, at_dusk)
+  expect tab.is_visible("Album 12/15")
+  build(tab, "Kettle", "H4")
+  expect tab.count(css(".past li")) == 5 and figures(tab) == ["100", "5"]
+  for button in ["Start over", "Leave it"] { tab.click(button) }
+  expect_as_carried_over(tab, at_dusk)
+
+  build(tab, "Lantern", "E2")
+  for button in ["Another valley", "Leave it"] { tab.click(button) }
+  expect tab.is_visible("Valley 13") and figures(tab)[0] == "0" and not is_from_festival(tab)
+  expect tab.count(css(".board .entrance")) == 0
+  tab.click("Call the night")
+  expect tab.texts(css(".banner button")) == ["Greet the morning"]
+  tab.click("Tales")
+  build(tab, "Tanuki", "D4")
+  expect tab.texts(css(".banner button")) == ["Next tale"]
+}
+
+test "the last night's guest stays at the festival, and its plot is free to build on" {
+  var hers = Play { setup: :festival(1) }
+  while not hers.game().is_over() {
+    expect hers.make(fox.best_move(hers.game()) else Move.dawn) is not none
+  }
+
+  tab = open_save(json.encode(Progress { current: hers }))
+  seat = plots(tab).first_where(label => label.contains("Guest")) else panic("she seats them all")
+  tab.click("Keep building")
+  expect piece_at(tab, seat[..2]) == "Meadow" and tab.count(css(".traveler")) == 0
+  build(tab, "Well", seat[..2])
+  expect piece_at(tab, seat[..2]) == "Well"
+  tab.click("Festival")
+  expect plots(tab).has(seat)
+}
+
+const question = "Replace your village in Free build?"
+
+fn saved(tab: BrowserTab) -> Text? { tab.stored(:local, "teakettle-village") }
+
+test "Keep building asks before it replaces a village, unless nothing would be lost" {
+  tab = open_save(three_games)
+  tab.click("Festival")
+  before = saved(tab)
+  tab.click("Keep building")
+  expect tab.is_visible(question)
+  tab.click("Stay")
+  expect saved(tab) == before
+  for button in ["Keep building", "Replace it"] { tab.click(button) }
+  expect tab.is_visible("Valley 12") and figures(tab) == ["116", "0"]
+
+  for button in ["Festival", "Keep building"] { tab.click(button) }
+  expect not tab.is_visible(question) and figures(tab) == ["116", "0"]
+
+  // Now something has been built on it.
+  build(tab, "Lantern", "E2")
+  for button in ["Festival", "Keep building", "Replace it"] { tab.click(button) }
+  expect figures(tab) == ["116", "0"]
+
+  // Now the festival has another ending, so Free build has the only copy of the first.
+  for button in ["Festival", "Undo"] { tab.click(button) }
+  build(tab, "Lantern", "E2")
+  for button in ["Keep building", "Stay", "Free build"] { tab.click(button) }
+  expect (piece_at(tab, "G6"), piece_at(tab, "E2")) == ("Lantern", "Meadow")
+
+  for button in ["Another valley", "Leave it", "Festival", "Keep building"] { tab.click(button) }
+  expect (piece_at(tab, "G6"), piece_at(tab, "E2")) == ("Meadow", "Lantern")
+}
+
+test "the question is withdrawn if another tab changes either village" {
+  first = open_save(three_games)
+  first.click("Festival")
+  first.click("Keep building")
+  second = open_tab("/")
+  expect first.is_visible(question)
+  for button in each<List<Text>>(["Undo"], ["Free build", "Undo", "Festival"]) {
+    second.click(button)
+  }
+
+  wait(1s)
+  expect not first.is_visible(question)
+}
+
+test "Keep building can't replace a village from another tab that this one hasn't heard of yet" {
+  tab = open_save(three_games)
+  tab.click("Festival")
+  tab.click("Keep building")
+  var since = json.decode<Progress>(three_games)
+  since.current.undo()
+  since.switch_to(:festival)
+  tab.store(:local, "teakettle-village", json.encode(since), is_heard: false)
+  tab.click("Replace it")
+  expect saved(tab) == json.encode(since) and tab.is_visible("Night 5 of 5")
 }

@@ -22,6 +22,7 @@ pub live play = @progress.current
 pub live setup = @play.setup
 pub live mode = mode_of(@setup)
 pub live game = @play.game()
+pub live shelved_free_build = @progress.shelved(:sandbox)
 
 // This reads the same text strictly, just to notice when `saved` has had to leave something out.
 live strictly_read = storage.slot(save_key, Progress {}, from_text: read_strictly)
@@ -163,4 +164,9 @@ pub fn start_instead_of(seen: Play, next: Setup) {
   end_ripple()
   @chosen = none
   @saved.change(it => it.start_instead_of(seen, next))
+}
+
+pub fn keep_building(seen: Play, replaced: Play?) {
+  @chosen = none
+  @saved.change(it => it.keep_building(seen, replaced))
 }

@@ -76,6 +76,12 @@ pub fn Play.can_undo(self) -> Bool {
 // Whether it holds any of the player's tiles, which a village that's carried over does at once.
 pub fn Play.has_village(self) -> Bool { @can_undo() or @setup is :carried(_, _) }
 
+// What building on would start from, or none if this isn't a finished festival.
+pub fn Play.sequel(self) -> Setup? {
+  :festival(number) = @setup else return none
+  if @game().is_over() { Setup.carried(number, @moves) } else { none }
+}
+
 // Takes back the latest tile, and any dusk or dawn that has come since.
 pub fn Play.undo(edit self) {
   claim @setup == old @setup

@@ -65,6 +65,10 @@ spec fn has_same_honors(before: Progress, after: Progress) -> Bool {
     and identical(after.best_scores, before.best_scores)
 }
 
+pub fn Progress.shelved(self, mode: Mode) -> Play? {
+  @shelf.first_where(play => mode_of(play.setup) == mode)
+}
+
 pub fn Progress.switch_to(edit self, mode: Mode) {
   claim mode_of(@current.setup) == mode
 
@@ -82,8 +86,7 @@ pub fn Progress.switch_to(edit self, mode: Mode) {
   claim keeps_honors(old self, self) and has_same_honors(old self, self)
 
   if mode_of(@current.setup) == mode { return }
-  waiting = @shelf.first_where(play => mode_of(play.setup) == mode)
-    else Play { setup: first_setup(mode) }
+  waiting = @shelved(mode) else Play { setup: first_setup(mode) }
   @shelf.retain(play => mode_of(play.setup) != mode)
   @shelf.push(replace(edit @current, waiting))
 }
@@ -122,6 +125,14 @@ pub fn Progress.start_instead_of(edit self, seen: Play, setup: Setup) {
   claim has_same_honors(old self, self)
 
   if @current == seen { @start(setup) }
+}
+
+// Carries the finished festival that the player saw over to free build, in place of the game that
+// was there when they were asked. Does nothing if another tab has changed either one since.
+pub fn Progress.keep_building(edit self, seen: Play, replaced: Play?) {
+  if @current == seen and @shelved(:sandbox) == replaced and seen.sequel() is some(setup) {
+    @start(setup)
+  }
 }
 
 // Each valley that has a best score, and that score, in order of number.
