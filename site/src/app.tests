@@ -1,5 +1,7 @@
 import test_tabs { BrowserTab, css, wait }
-import ./helpers { open_festival, open_with_pleased_guest, piece_at, place, plot }
+import ./helpers {
+  open_as_the_fox_left, open_festival, open_with_pleased_guest, piece_at, place, plot,
+}
 import ./rules/saves { three_games }
 
 with test_tabs
@@ -70,6 +72,26 @@ test "the banner that tells of the visit fits on the screen, with the map and Un
   }
 
   expect not tab.bounding_box(css(".figures")).overlaps(tab.bounding_box(css(".tray")))
+}
+
+// A tie has the longest verdict, and valley 11's last guest seeks the longest name.
+test "when the festival is over, the whole map, both buttons and Undo fit on a phone" {
+  (width, height) = each((375, 667), (844, 390))
+  tab = open_as_the_fox_left(11)
+  tab.resize(width, height)
+  expect tab.has_text(css(".banner"), "Wishy-Washy Well")
+  expect tab.texts(css(".banner button")) == ["Keep building", "Next valley"]
+  for parts in [".masthead", ".plot", ".banner", ".banner button", ".tray > button"] {
+    expect_on_screen(tab, parts, F64(width), F64(height))
+  }
+
+  banner = tab.bounding_box(css(".banner"))
+  expect not tab.bounding_boxes(css(".plot, .figures")).any(box => box.overlaps(banner))
+
+  tab.click("Keep building")
+  for parts in [".masthead", ".plot", ".tile", ".tray > button"] {
+    expect_on_screen(tab, parts, F64(width), F64(height))
+  }
 }
 
 test "a tile goes from the hand to the map, and Undo brings it back" {

@@ -61,10 +61,12 @@ pub view Nightfall() {
       detail="You scored {@score}, and the fox scored {@fox_score}."
       news={news}
     >
-      <button on.click={restart.keep_building()}>"Keep building"</button>
-      <button class="primary" autofocus on.click={session.start(@next_valley)}>
-        "Next valley"
-      </button>
+      <div class="onward">
+        <button on.click={restart.keep_building()}>"Keep building"</button>
+        <button class="primary" autofocus on.click={session.start(@next_valley)}>
+          "Next valley"
+        </button>
+      </div>
     </Banner>
   } else {
     <Banner

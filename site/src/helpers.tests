@@ -1,6 +1,10 @@
+import json
 import test_tabs { BrowserTab, css, open_tab, wait }
+import ./rules/fox
 import ./rules/game { Move }
 import ./rules/grid
+import ./rules/play { Play }
+import ./rules/progress { Progress }
 import ./words
 
 // Sound needs a real browser, which is much slower than the simulated one.
@@ -28,6 +32,16 @@ pub fn open_festival() -> BrowserTab {
 
 // Its first guest seeks the Kettlebridge.
 pub fn open_valley_seven() -> BrowserTab { open_save(`{"current":{"setup":{"festival":7}}}`) }
+
+// A festival that has ended in a tie with the fox, with its last guest seated.
+pub fn open_as_the_fox_left(number: Int) -> BrowserTab {
+  var hers = Play { setup: :festival(number) }
+  while not hers.game().is_over() {
+    expect hers.make(fox.best_move(hers.game()) else Move.dawn) is not none
+  }
+
+  open_save(json.encode(Progress { current: hers }))
+}
 
 // A plot is found by its name, such as "C4", whatever stands on it.
 pub fn plot(name: Str) -> Text { css(".plot[aria-label^='{name}:']") }

@@ -11,8 +11,11 @@ pub view Story(number: Int) {
     <p class="eyebrow">"Valley {number}"</p>
     <h2>"Free build"</h2>
     <p>
-      if session.setup is :carried(_, _) { "This village came from the festival. " }
-      "Build whatever you like, and call the night when you'd like to see a dance. How long a ripple can you start?"
+      if session.setup is :carried(_, _) {
+        "This village came from the festival. Build whatever you like, and call the night when you'd like to see a dance."
+      } else {
+        "Build whatever you like, and call the night when you'd like to see a dance. How long a ripple can you start?"
+      }
     </p>
     <dl class="figures">
       <div><dt>"Joy now"</dt><dd>{total_joy(session.land)}</dd></div>

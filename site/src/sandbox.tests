@@ -1,13 +1,9 @@
 import json
 import test_tabs { BrowserTab, css, open_tab, wait }
-import ./helpers { act_out, open_quietly, open_save, piece_at, place }
-import ./rules/fox
-import ./rules/game { Move }
+import ./helpers { open_as_the_fox_left, open_quietly, open_save, piece_at, place }
 import ./rules/grid
-import ./rules/play { Play }
 import ./rules/progress { Progress }
 import ./rules/saves { carried_village, three_games }
-import ./rules/valley
 
 with test_tabs
 
@@ -174,12 +170,7 @@ test "a festival's village is carried over and built on, and neither game touche
 }
 
 test "the last night's guest stays at the festival, and its plot is free to build on" {
-  var hers = Play { setup: :festival(1) }
-  while not hers.game().is_over() {
-    expect hers.make(fox.best_move(hers.game()) else Move.dawn) is not none
-  }
-
-  tab = open_save(json.encode(Progress { current: hers }))
+  tab = open_as_the_fox_left(1)
   seat = plots(tab).first_where(label => label.contains("Guest")) else panic("she seats them all")
   tab.click("Keep building")
   expect piece_at(tab, seat[..2]) == "Meadow" and tab.count(css(".traveler")) == 0

@@ -91,6 +91,7 @@
   .story:has(.moons) > h2 + p { order: 1; }
   .page .note.banner { flex-wrap: nowrap; }
   .page .banner button { flex: none; }
+  .page .onward { flex-direction: column; }
   .page .hand { display: contents; }
   .page .tile { width: 4.2rem; flex-basis: 4.2rem; padding: .15rem 0; }
   .page .tile[aria-pressed="true"] { translate: 0 -3px; }
