@@ -67,12 +67,20 @@ fn arrange(open: Play?, take shelf: List<Play>) -> (Play, List<Play>) {
 
 fn read_play(text: Str) -> Play? {
   members = pieces(text, '{')
-  var play = Play { setup: try json.try_decode<Setup>(member(members, "setup")) }
-  for move in pieces(member(members, "moves"), '[') {
-    play.moves.push(json.try_decode<Move>(move) else break)
+  setup = member(members, "setup")
+  if json.try_decode<Setup>(setup) is some(sound) {
+    return Play { setup: sound, moves: read_moves(member(members, "moves")) }
   }
 
-  play
+  // A carried village's first moves are its festival's, and nothing stands without those before it.
+  [number, moves, ..] = pieces(member(pieces(setup, '{'), "carried"), '[') else return none
+  Play { setup: :carried(try json.try_decode<Int>(number), read_moves(moves)) }
+}
+
+fn read_moves(list: Str) -> List<Move> {
+  var moves = List<Move>()
+  for move in pieces(list, '[') { moves.push(json.try_decode<Move>(move) else break) }
+  moves
 }
 
 fn readable<T: Json + Owned>(list: Str) -> List<T> {

@@ -1,4 +1,4 @@
-import ./saves { three_games }
+import ./saves { carried_village, three_games }
 
 fn sound() -> Progress {
   json.try_decode<Progress>(three_games) else panic("it's a sound save")
@@ -57,6 +57,21 @@ test "if the open game is dropped, the tale that was left on the shelf is opened
 
   without_tale = salvage(`{"current":7,"shelf":[{"setup":{"sandbox":2},"moves":7}]}`)
   expect without_tale == Progress { shelf: [Play { setup: :sandbox(2) }] }
+}
+
+test "a village that was carried over keeps its moves up to the first bad one, its festival's too" {
+  whole = json.decode<Progress>(carried_village)
+  kept = salvage(carried_village.replace(`"house"},27]`, `"house"},99]`))
+  expect kept
+    == Progress { ..whole, current: Play { ..whole.current, moves: whole.current.moves[..1] } }
+
+  before_kettle = Play { setup: :carried(12, sound().shelf[1].moves[..3]) }
+  expect salvage(carried_village.replace(`"kettle"`, `"kettel"`))
+    == Progress { ..whole, current: before_kettle }
+  expect salvage(carried_village.split_text("kettle")[0]) == Progress { current: before_kettle }
+
+  expect salvage(carried_village.replace(`"carried":[12`, `"carried":["twelve"`))
+    == Progress { ..whole, current: Progress {}.current }
 }
 
 test "a part that's garbled doesn't hide the parts after it" {
