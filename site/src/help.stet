@@ -37,6 +37,9 @@ pub view Help(on.close) {
       <Rule piece={:tanuki([:house, :kettle])} title="A pleased guest gives a gift.">
         "It's pleased while a neighbor is exactly its hybrid, with no third part. If it's pleased at dusk, after the last ripple, it adds {gift} to your score. At dawn it leaves, and no tanuki changes until your next turn."
       </Rule>
+      <Rule piece={:building(:lantern)} title="Keep building after the festival.">
+        "Once the fifth night has fallen, “Keep building” carries your village to Free build, in place of any that's there. Every building and tanuki is as it was at dusk. Undo and Start over go back no further than that, and the festival keeps its own village and score."
+      </Rule>
     </ul>
     <h3>"Who wants what"</h3>
     <ul class="wants">

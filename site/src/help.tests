@@ -65,3 +65,9 @@ test "the help gives the rules for guests" {
     expect tab.has_text(css(".rules"), rule)
   }
 }
+
+test "the help tells of building on after the festival" {
+  tab = open_festival()
+  tab.click("How to play")
+  expect tab.has_text(css(".rules"), "“Keep building” carries your village to Free build")
+}
