@@ -1,6 +1,6 @@
 // A game is kept as its start and a list of moves, which is small to save and easy to take back.
 import json { Json }
-import ./game { Game, Move }
+import ./game { Game, Move, is_morning_after }
 import ./grid { Spot }
 import ./land { Tile }
 import ./tales { Tale }
@@ -78,6 +78,14 @@ pub fn Play.has_village(self) -> Bool { @can_undo() or @setup is :carried(_, _) 
 
 // What building on would start from, or none if this isn't a finished festival.
 pub fn Play.sequel(self) -> Setup? {
+  claim (result is not none) == (@setup is :festival(_) and @game().is_over())
+  claim if result is some(next) and @setup is :festival(number) { next == :carried(number, @moves) }
+
+  // What's saved replays to the village that you saw.
+  claim if result is some(next) and Play { setup: next }.game() returns carried {
+    is_morning_after(@game(), carried)
+  }
+
   :festival(number) = @setup else return none
   if @game().is_over() { Setup.carried(number, @moves) } else { none }
 }

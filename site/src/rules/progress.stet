@@ -130,6 +130,22 @@ pub fn Progress.start_instead_of(edit self, seen: Play, setup: Setup) {
 // Carries the finished festival that the player saw over to free build, in place of the game that
 // was there when they were asked. Does nothing if another tab has changed either one since.
 pub fn Progress.keep_building(edit self, seen: Play, replaced: Play?) {
+  spec is_as_seen = old @current == seen and (old self).shelved(:sandbox) == replaced
+  claim if is_as_seen and seen.setup is :festival(number) and seen.game().is_over() {
+    @current == Play { setup: :carried(number, seen.moves) } and @shelf.has(seen)
+  } else {
+    identical(self, old self)
+  }
+
+  // It costs no village but the one that was asked about, and nothing that has been earned.
+  claim if is_tidy(old self) {
+    is_tidy(self) and every play in old @shelf + [old @current] {
+      play == replaced or play == @current or @shelf.has(play)
+    }
+  }
+
+  claim has_same_honors(old self, self)
+
   if @current == seen and @shelved(:sandbox) == replaced and seen.sequel() is some(setup) {
     @start(setup)
   }
@@ -155,6 +171,9 @@ pub fn Progress.make(edit self, move: Move) -> Bool {
 
   claim @current.setup == old @current.setup and @shelf == old @shelf
   claim keeps_honors(old self, self)
+
+  // However much is built on a festival's village, it's never scored.
+  claim if mode_of(@current.setup) == :sandbox { identical(@best_scores, old @best_scores) }
   claim if (old self).current.game().after(move) is some(next) { is_credited(next, old self, self) }
 
   game = @current.make(move) else return false
