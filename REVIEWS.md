@@ -28,3 +28,38 @@ I saw each of these. README.md allows them, or doesn't say.
 3. **The fox lets a guest pass by when her footbridge has nowhere to go.** README.md says that she seats each guest when she has one tile left. On day 5 in valley 129 she holds a house and a footbridge, and the stream is full. She places the house, and night falls with the guest waiting and 13 meadows free. She scores 493, and would score 525 by seating it first. Of the first 1500 valleys, she also misses one in 155, 207, 515, 635, 1143 and 1250.
 4. **The release before Keep building drops a carried village.** Open carried-village.json in a289841, as after a rollback. The page warns of damage and shows tale 1, and its next save has no free build. The old text is kept under `teakettle-village.unread`, but the page has no way to bring it back.
 5. **Two tabs can lose a move.** Two tabs that placed a tile at the same millisecond lost one in 10 tries of 10, as README.md warns. Also, Next valley replaces a village from another tab that this one hasn't heard of yet, where Another valley does nothing. I could only get that by writing the save behind the page's back, since real tabs always heard in time.
+
+## 2027-01-09, of 352939b
+
+A second look, where the review above didn't. Two small bugs, one in opening a damaged save and one in placing with a stylus. The findings above are still open, since the code hasn't changed.
+
+**Tried,** in Chromium, or by calling the rules directly:
+
+- About 2000 random clicks, taps and keys, without waiting for ripples. At each of 81 stops, the page showed the same game before and after a reload.
+- Ten kinds of one-character damage at every place in three-games.json. None cost more than one part of the save.
+- Every way to play tales 1 to 7, against their hints, and the maps of 20,000 valleys from 1501 to about 980000.
+- Shortcuts behind each dialog, the tabs by arrow keys, and double presses on Undo, Next tale, Try again and Next valley.
+- Nine screens of the game at 17 sizes from 320 by 568 up, dark mode, forced colors, blocked storage, and a processor slowed six times.
+
+### Bugs
+
+**1. After one kind of damage, Tales opens the wrong tale, and later drops the one being played.**
+
+- Input: in site/src/rules/saves/three-games.json, change `"current"` to `"currenx"`, store that under `teakettle-village`, and open the page. Open tale 8, and place tanuki at C3 and C5. Press Festival, and then Tales.
+- Right: the page opens on tale 7. README.md says that when the open game is dropped, "Tales is shown, with the tale that you'd left there", and it does so for `"setux"` in place of the first `"setup"`. After Festival and Tales, tale 8 has its two tanuki, since "you come back to each as you left it".
+- Seen: it warns of damage, and opens tale 1. After Festival and Tales it shows tale 7, and the game of tale 8 is gone from the save, with no warning. Changing or dropping any letter of that name leaves two tales in the same way. README.md gives only a save that's edited by hand as a way to have two games for one way to play.
+
+**2. A stylus places the tile on its first tap.**
+
+- Input: open the page with no save, on a touch screen of 768 by 1024, and tap D3 once with a pen that doesn't hover. I used Chromium's emulated pen, not a real one.
+- Right: the forecast is shown and nothing is placed, as with a finger. The page says "Tap a plot to see what would happen, and again to place", and README.md says the same of a touch screen.
+- Seen: the tanuki is placed at once, and tale 1 ends in "Not quite." At the festival the first tap places too, so there's no chance to read a forecast. Undo takes the tile back.
+
+### For the owner to decide
+
+I saw each of these. README.md allows them, or doesn't say. The moves are those of TICKET.md's cases.
+
+1. **Two more ways to lose a finished festival before it's carried over,** beside the first one above. Another valley asks nothing while the last tile's ripple plays, though the panel still says "Day 5 of 5" and Keep building hasn't been offered. And clicking the Festival tab puts the focus on Next valley, so a Space that's meant to scroll discards the village.
+2. **In a small window, the foretold applause is off the screen.** Only the journal gives it. On day 3 of valley 12, point a tanuki at B3: "+13 joy, +10 applause" starts 578 pixels down at 1093 by 530, which is about what a small laptop has at 125%, and 1253 down at 800 by 900. Moving the mouse to the journal to scroll it ends the forecast.
+3. **On a small phone on its side, the panel is a sliver.** At 667 by 375 it's 64 pixels high on night 1 of valley 12, and 71 in an empty free build. With 44 pixels lost to a browser's bar, it's 20 and 27, so the score and Call the night have to be scrolled to through a slit of one line. README.md promises a fit only at 844 by 390.
+4. **A foretold disguise keeps the old one's bubble.** In the village of case 2, point a kettle at H4. G3 is drawn as a well that wishes for a lantern, though a well needs nothing. README.md hides the bubble only for a foretold hybrid.
