@@ -1,4 +1,4 @@
-import test_tabs { BrowserTab, css, wait }
+import test_tabs { BrowserTab, css, open_blank_tab, wait }
 import ./helpers {
   open_as_the_fox_left, open_festival, open_with_pleased_guest, piece_at, place, plot,
 }
@@ -92,6 +92,34 @@ test "when the festival is over, the whole map, both buttons and Undo fit on a p
   for parts in [".masthead", ".plot", ".tile", ".tray > button"] {
     expect_on_screen(tab, parts, F64(width), F64(height))
   }
+}
+
+fn open_on_phone(width: Int, height: Int) -> BrowserTab {
+  tab = open_blank_tab()
+  tab.add_touch_screen()
+  tab.resize(width, height)
+  tab.visit("/")
+  tab.tap("Sound")
+  tab
+}
+
+// The page is at its top, and shows all that's needed to begin.
+fn expect_tale_in_sight(tab: BrowserTab, title: Str, width: F64, height: F64) {
+  expect tab.bounding_box(css(".page")).y == 0.0 and tab.texts(css(".tale h2")) == [title]
+  expect tab.has_text(css(".prompt"), "Tap a plot")
+  for parts in [".tale h2", ".goal", ".plot", ".tile", ".tray > button", ".prompt"] {
+    expect_on_screen(tab, parts, width, height)
+  }
+}
+
+test "on an upright phone the first tale is played, and the second begun, without scrolling" {
+  tab = open_on_phone(375, 667)
+  expect_tale_in_sight(tab, "Tea for Two", 375.0, 667.0)
+  for _ in 0..2 { tab.tap(plot("D4")) }
+  wait(3s)
+  expect_on_screen(tab, ".plot, .banner button, .tray > button", 375.0, 667.0)
+  tab.tap("Next tale")
+  expect_tale_in_sight(tab, "Half and Half", 375.0, 667.0)
 }
 
 test "a tile goes from the hand to the map, and Undo brings it back" {
