@@ -1,8 +1,10 @@
 import test_tabs { BrowserTab, css, open_blank_tab, wait }
 import ./helpers {
-  open_as_the_fox_left, open_festival, open_with_pleased_guest, piece_at, place, plot,
+  act_out, open_as_the_fox_left, open_festival, open_with_pleased_guest, piece_at, place, plot,
 }
+import ./rules/game { Move }
 import ./rules/saves { three_games }
+import ./rules/tales { Tale, winning_moves }
 
 with test_tabs
 
@@ -120,6 +122,59 @@ test "on an upright phone the first tale is played, and the second begun, withou
   expect_on_screen(tab, ".plot, .banner button, .tray > button", 375.0, 667.0)
   tab.tap("Next tale")
   expect_tale_in_sight(tab, "Half and Half", 375.0, 667.0)
+}
+
+// Each tile goes in the first place that it fits, which wins no tale.
+fn losing_moves(tale: Tale) -> List<Move> {
+  var game = tale.start(), moves = List<Move>()
+  for tile in tale.puzzle().tiles {
+    move = Move.place(tile, game.village.spots_for(tile)[0])
+    expect game.play(move)
+    moves.push(move)
+  }
+
+  moves
+}
+
+test "on a phone, either way up, every tale fits as it opens, and as it's lost or won" {
+  set_time_limit(120s)
+  tale = each(Tale.all)
+  (width, height) = each((375, 667), (844, 390))
+  tab = open_on_phone(width, height)
+  tab.set_frame_rate(4)
+  tab.click("Tale {tale.number()}")
+  for moves in [losing_moves(tale), winning_moves(tale)] {
+    // On its side, the notes stay where they were scrolled to reach the tale's number.
+    if width > height { tab.scroll_by(css(".goal"), 0.0, -500.0) }
+    expect_tale_in_sight(tab, tale.puzzle().title, F64(width), F64(height))
+    act_out(tab, moves)
+    expect tab.bounding_box(css(".page")).y == 0.0
+    expect_on_screen(tab, ".plot, .banner, .tray > button", F64(width), F64(height))
+    if tab.is_visible("Try again") { tab.click("Try again") }
+  }
+
+  expect tab.count(css(".chapters .won")) == 1
+  tab.click("Hint")
+  expect tab.is_visible(tale.puzzle().story) and tab.is_visible(tale.puzzle().hint)
+}
+
+test "however a tale is opened, it's at the top of the page" {
+  set_time_limit(120s)
+  (played, button, title) = each<(List<Text>, Text, Text)>(
+    ([], "Tale 1", "Tea for Two"),
+    ([], "Tale 6", "A Proper Muddle"),
+    (["D4"], "Next tale", "Half and Half"),
+    (["C3"], "Try again", "Tea for Two"),
+    ([], "Tales", "Tea for Two"),
+  )
+  tab = open_on_phone(375, 667)
+  if button == "Tales" { tab.tap("Festival") }
+  for name in played { tab.click(plot(name)) }
+  wait(3s)
+  tab.scroll_by(css(".stage"), 0.0, 40.0)
+  expect tab.bounding_box(css(".page")).y < 0.0
+  tab.tap(button)
+  expect_tale_in_sight(tab, title, 375.0, 667.0)
 }
 
 test "a tile goes from the hand to the map, and Undo brings it back" {
