@@ -152,12 +152,19 @@ pub fn switch_to(next: Mode) {
   end_ripple()
   @chosen = none
   @saved.change(it => it.switch_to(next))
+  show_tale_from_top()
 }
 
 pub fn start(next: Setup) {
   end_ripple()
   @chosen = none
   @saved.change(it => it.start(next))
+  show_tale_from_top()
+}
+
+// On a phone the tales' numbers are under the map, and a tale's title and goal are above it.
+fn show_tale_from_top() {
+  if @mode == :tales { Window.scroll("html", 0, 0) }
 }
 
 pub fn start_instead_of(seen: Play, next: Setup) {

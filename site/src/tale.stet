@@ -9,17 +9,21 @@ pub view Story(tale: Tale) {
   live puzzle = tale.puzzle()
 
   <section class="note story tale">
-    <p class="eyebrow">"Tale {tale.number()} of {Tale.all.size}"</p>
-    <h2>{@puzzle.title}</h2>
-    <p>{@puzzle.story}</p>
-    <p class="goal">
-      <b>{words.goal_told(@puzzle.goal)}</b>
-      if @puzzle.goal is :joy(_) { <small>"Now {total_joy(session.land)}"</small> }
-    </p>
-    <details key={tale.name}><summary>"Hint"</summary><p>{@puzzle.hint}</p></details>
-    <nav class="chapters" aria-label="Tales">
-      for other in Tale.all { <Chapter tale={other} is_open={other == tale}/> }
-    </nav>
+    <div class="note aim">
+      <p class="eyebrow">"Tale {tale.number()} of {Tale.all.size}"</p>
+      <h2>{@puzzle.title}</h2>
+      <p class="goal">
+        <b>{words.goal_told(@puzzle.goal)}</b>
+        if @puzzle.goal is :joy(_) { <small>"Now {total_joy(session.land)}"</small> }
+      </p>
+    </div>
+    <div class="note lore">
+      <p>{@puzzle.story}</p>
+      <details key={tale.name}><summary>"Hint"</summary><p>{@puzzle.hint}</p></details>
+      <nav class="chapters" aria-label="Tales">
+        for other in Tale.all { <Chapter tale={other} is_open={other == tale}/> }
+      </nav>
+    </div>
   </section>
 }
 

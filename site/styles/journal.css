@@ -57,6 +57,10 @@
 .page .outcome.pleased { color: #2f6b45; }
 .page .visits .outcome { max-width: 100%; overflow: hidden; font-size: .66rem; font-weight: 400; letter-spacing: -.03em; text-overflow: ellipsis; }
 
+/* A tale's two parts make one note, with the story before the goal, except on an upright phone. */
+.tale > .note { display: contents; }
+.tale :is(.goal, details, .chapters) { order: 1; }
+
 .goal { display: flex; align-items: baseline; justify-content: space-between; gap: .6rem; padding: .5rem .7rem; border-radius: 8px; background: #fdeec4; }
 .goal small { white-space: nowrap; }
 .story details { padding: 0; border: 0; }

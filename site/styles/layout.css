@@ -72,6 +72,20 @@
   .page .tray { order: 1; min-height: 6rem; margin-top: .7rem; }
 }
 
+/* An upright phone has room above the map for a tale's title and goal, and the rest goes under the hand. */
+@media (max-width: 600px) and (orientation: portrait) {
+  .page .tale { display: contents; }
+  .page .tale > .note { display: grid; z-index: 1; }
+  .page .aim { grid-template-columns: 1fr auto; align-items: baseline; gap: .3rem; padding: .45rem .7rem .7rem; }
+  .page .aim h2 { grid-row: 1; margin: 0; }
+  .page .aim .eyebrow { grid-area: 1 / 2; }
+  .page .aim .goal { grid-column: 1 / -1; padding-block: .3rem; }
+  .page .lore { order: 2; }
+
+  .game:has(.tale) .banner { flex-wrap: nowrap; gap: .6rem; padding: .6rem .8rem; font-size: .82rem; }
+  .game:has(.tale) .banner h2 { font-size: 1.1rem; }
+}
+
 /* On a phone that's on its side the map takes the whole height, and the hand goes under the notes. */
 @media (width > 600px) and (max-height: 500px) {
   .page { min-height: 0; }
