@@ -82,3 +82,32 @@ pub fn open_with_pleased_guest() -> BrowserTab {
   wait(10s)
   tab
 }
+
+pub fn choose(tab: BrowserTab, number: Int) {
+  tab.click("Choose a valley")
+  tab.type("Valley number", "{number}")
+  tab.click("Open")
+}
+
+const valley_twelve = [
+  [("Tanuki", "C3"), ("Tanuki", "C2"), ("Tanuki", "D7"), ("Kettle", "E6"), ("Footbridge", "D3")],
+  [("Shrine", "B5"), ("Tanuki", "F5"), ("Tanuki", "G3"), ("Tanuki", "C4"), ("Shrine", "A4")],
+  [("Tanuki", "B3"), ("Well", "B1"), ("Tanuki", "F3"), ("House", "F1"), ("Tanuki", "E4")],
+  [("Tanuki", "E5"), ("Tanuki", "B4"), ("Tanuki", "A3"), ("House", "F4"), ("House", "B2")],
+  [("Tanuki", "G5"), ("Tanuki", "F6"), ("Tanuki", "F2"), ("House", "C6")],
+]
+
+// Plays the festival in valley 12 but for its last tile. With the lantern at G6, it scores 341.
+pub fn play_to_last_tile(tab: BrowserTab) {
+  tab.click("Festival")
+  choose(tab, 12)
+  for day, tiles in valley_twelve {
+    if day > 0 {
+      wait(10s)
+      expect tab.texts(css(".banner button")) == ["Greet the morning"]
+      tab.click("Greet the morning")
+    }
+
+    for (tile, name) in tiles { place(tab, tile, name) }
+  }
+}

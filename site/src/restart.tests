@@ -1,6 +1,6 @@
 import json
-import test_tabs { BrowserTab, open_tab, wait }
-import ./helpers { open_festival, open_quietly, piece_at, place }
+import test_tabs { BrowserTab, css, open_tab, wait }
+import ./helpers { choose, open_festival, open_quietly, piece_at, place, play_to_last_tile, plot }
 import ./rules/play { Play }
 import ./rules/progress { Mode, Progress }
 
@@ -80,4 +80,66 @@ test "a yes only ever gives up the village that was asked about, while it's the 
     expect since.shelf.all(play => kept.has(play))
     expect kept.has(since.current) == (since.current != asked.current)
   }
+}
+
+const question = "Leave this village?"
+
+fn expect_last_night(tab: BrowserTab) {
+  expect tab.is_visible("Night 5 of 5") and tab.is_visible("Valley 12 · your best is 341")
+  expect tab.texts(css(".figures dd")) == ["116", "75", "0", "341"]
+  expect tab.texts(css(".banner button")) == ["Keep building", "Next valley"]
+}
+
+fn expect_next_valley(tab: BrowserTab) {
+  expect tab.is_visible("Valley 13") and tab.is_visible("Day 1 of 5")
+  expect not tab.is_visible(question)
+}
+
+test "more presses of Enter and Space, after the last tile, cost neither village" {
+  tab = open_quietly()
+  tab.click("Free build")
+  place(tab, "House", "B3")
+  play_to_last_tile(tab)
+  tab.press_in(plot("G6"), "enter")
+  wait(5s)
+  for key in ["enter", "space"] {
+    for _ in 0..5 { tab.press(key) }
+  }
+
+  expect_last_night(tab)
+  tab.click("Free build")
+  expect piece_at(tab, "B3") == "House" and tab.count(css(".board .entrance")) == 1
+}
+
+test "Space after the Festival tab keeps a finished festival, and Tab reaches Next valley" {
+  tab = open_quietly()
+  play_to_last_tile(tab)
+  place(tab, "Lantern", "G6")
+  wait(5s)
+  tab.click("Tales")
+  tab.reload()
+  tab.click("Festival")
+  tab.press("space")
+  expect_last_night(tab)
+  for _ in 0..20 {
+    if not tab.is_focused("Next valley") { tab.press("tab") }
+  }
+
+  tab.press("enter")
+  expect_next_valley(tab)
+}
+
+test "leaving asks during the last ripple, and doesn't once night has fallen" {
+  tab = open_quietly()
+  play_to_last_tile(tab)
+  place(tab, "Lantern", "G6")
+  button = each("Another valley", "Start over", "Choose a valley")
+  if button == "Choose a valley" { choose(tab, 5) } else { tab.click(button) }
+  expect tab.is_visible(question)
+  tab.click("Stay")
+  expect tab.is_visible("Day 5 of 5")
+  wait(5s)
+  expect_last_night(tab)
+  tab.click("Another valley")
+  expect_next_valley(tab)
 }

@@ -1,6 +1,8 @@
 import json
 import test_tabs { BrowserTab, css, open_tab, wait }
-import ./helpers { open_as_the_fox_left, open_quietly, open_save, piece_at, place }
+import ./helpers {
+  choose, open_as_the_fox_left, open_quietly, open_save, piece_at, place, play_to_last_tile,
+}
 import ./rules/grid
 import ./rules/progress { Progress }
 import ./rules/saves { carried_village, three_games }
@@ -10,12 +12,6 @@ with test_tabs
 fn figures(tab: BrowserTab) -> List<Text> { tab.texts(css(".figures dd")) }
 
 fn is_from_festival(tab: BrowserTab) -> Bool { tab.has_text(css(".story"), "festival") }
-
-fn choose(tab: BrowserTab, number: Int) {
-  tab.click("Choose a valley")
-  tab.type("Valley number", "{number}")
-  tab.click("Open")
-}
 
 test "Undo and Start over go back to the village that was carried over, and no further" {
   tab = open_save(carried_village)
@@ -58,28 +54,10 @@ fn build(tab: BrowserTab, tile: Str, name: Str) {
   wait(10s)
 }
 
-const valley_twelve = [
-  [("Tanuki", "C3"), ("Tanuki", "C2"), ("Tanuki", "D7"), ("Kettle", "E6"), ("Footbridge", "D3")],
-  [("Shrine", "B5"), ("Tanuki", "F5"), ("Tanuki", "G3"), ("Tanuki", "C4"), ("Shrine", "A4")],
-  [("Tanuki", "B3"), ("Well", "B1"), ("Tanuki", "F3"), ("House", "F1"), ("Tanuki", "E4")],
-  [("Tanuki", "E5"), ("Tanuki", "B4"), ("Tanuki", "A3"), ("House", "F4"), ("House", "B2")],
-  [("Tanuki", "G5"), ("Tanuki", "F6"), ("Tanuki", "F2"), ("House", "C6"), ("Lantern", "G6")],
-]
-
 // Returns the plots as they were at dusk.
 fn play_valley_twelve(tab: BrowserTab) -> List<Text> {
-  tab.click("Festival")
-  choose(tab, 12)
-  for day, tiles in valley_twelve {
-    if day > 0 {
-      wait(10s)
-      expect tab.texts(css(".banner button")) == ["Greet the morning"]
-      tab.click("Greet the morning")
-    }
-
-    for (tile, name) in tiles { place(tab, tile, name) }
-  }
-
+  play_to_last_tile(tab)
+  place(tab, "Lantern", "G6")
   wait(2s)
   expect not tab.is_visible("Keep building") and tab.texts(css(".eyebrow")) == ["Valley 12"]
   at_dusk = plots(tab)
