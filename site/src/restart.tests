@@ -3,6 +3,7 @@ import test_tabs { BrowserTab, css, open_tab, wait }
 import ./helpers { choose, open_festival, open_quietly, piece_at, place, play_to_last_tile, plot }
 import ./rules/play { Play }
 import ./rules/progress { Mode, Progress }
+import ./rules/saves { three_games }
 
 with test_tabs
 
@@ -142,4 +143,74 @@ test "leaving asks during the last ripple, and doesn't once night has fallen" {
   expect_last_night(tab)
   tab.click("Another valley")
   expect_next_valley(tab)
+}
+
+// Free build has a house, and the festival in valley 12 has just its lantern left to place.
+fn before_last_tile() -> Progress {
+  var saved = Progress {}
+  saved.switch_to(:sandbox)
+  expect saved.make(:place(:building(:house), 17))
+  saved.start(:festival(12))
+  saved.current.moves = json.decode<Progress>(three_games).shelf[1].moves
+  saved.current.undo()
+  saved
+}
+
+test "wherever the focus was in the last ripple, and whatever it opened, stray keys cost nothing" {
+  set_time_limit(120s)
+  key = each("enter", "space")
+  is_pressed_early = each(false, true)
+  tab = open_quietly()
+
+  // Only the tray comes after the map, so Shift+Tab goes through all the other controls.
+  var steps = 0
+  loop {
+    save(tab, before_last_tile())
+    tab.reload()
+    tab.press_in(plot("G6"), "enter")
+    games = saved_games(tab)
+    for _ in 0..steps { tab.press("shift+tab") }
+    is_first_stop = tab.is_focused("Festival")
+    if is_pressed_early { tab.press(key) }
+    expect tab.is_visible("Day 5 of 5")
+    wait(5s)
+    for _ in 0..5 {
+      tab.press(key)
+      wait(1s)
+      expect saved_games(tab) == games
+    }
+
+    if is_first_stop { break }
+    steps += 1
+  }
+}
+
+test "at every moment, a festival is given up without a question only if it's shown to be over" {
+  set_time_limit(120s)
+  button = each("Another valley", "Start over", "Choose a valley")
+  tab = open_quietly()
+  var answers = List<Bool>()
+  for half_seconds in 0..8 {
+    save(tab, before_last_tile())
+    tab.click(plot("G6"))
+    wait(500ms * half_seconds)
+    is_over = tab.is_visible("Night 5 of 5")
+    if button == "Choose a valley" { choose(tab, 5) } else { tab.click(button) }
+    expect tab.is_visible(question) == not is_over
+    answers.push(is_over)
+    tab.click(if is_over { "Festival" } else { "Leave it" })
+    expect tab.is_visible("Day 1 of 5")
+  }
+
+  expect answers.has(true) and answers.has(false)
+}
+
+test "no button gives up a festival that another tab has reopened, unknown to this one" {
+  tab = open_quietly()
+  save(tab, before_last_tile())
+  tab.click(plot("G6"))
+  wait(5s)
+  tab.store(:local, "teakettle-village", json.encode(before_last_tile()), is_heard: false)
+  tab.click(each("Another valley", "Start over", "Keep building", "Next valley"))
+  expect saved_games(tab).has(before_last_tile().current)
 }
