@@ -55,17 +55,22 @@ pub view Story() {
 pub view Nightfall() {
   news = words.visit_told(session.game)
 
-  if session.game.is_over() {
+  if session.is_over {
     <Banner
       title={words.verdict(@score, @fox_score)}
       detail="You scored {@score}, and the fox scored {@fox_score}."
       news={news}
     >
-      <div class="onward">
+      // The focus rests here, and comes back after a question, so that a stray key presses nothing.
+      <div
+        class="onward"
+        role="group"
+        aria-label="The festival is over"
+        tabindex="-1"
+        autofocus={not restart.begin.running}
+      >
         <button on.click={restart.keep_building()}>"Keep building"</button>
-        <button class="primary" autofocus on.click={session.start(@next_valley)}>
-          "Next valley"
-        </button>
+        <button class="primary" on.click={restart.begin(@next_valley)}>"Next valley"</button>
       </div>
     </Banner>
   } else {

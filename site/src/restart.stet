@@ -35,11 +35,11 @@ pub view Restart(number: Int) {
   }
 }
 
-action begin(setup: Setup) {
+pub action begin(setup: Setup) {
   skip if running
 
   seen = copy session.play
-  if seen.has_village() and not session.game.is_over() {
+  if seen.has_village() and not session.is_over {
     is_sure = await dialog.confirm(
       "Leave this village?",
       detail: "What you've built here won't be kept.",

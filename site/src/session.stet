@@ -58,6 +58,9 @@ pub fn is_marked(turn: Turn, change: Change) -> Bool {
 // The last turn of a day plays out before the sun goes down.
 pub live is_night = @game.is_night and not @is_rippling
 
+// A game isn't over for the player until its last night is shown to have fallen.
+pub live is_over = @game.is_over() and @is_night
+
 // The nights that the player has seen, which leaves out one that's about to fall.
 pub live nights =
   @game.nights[..@game.nights.size - if @game.is_night and not @is_night { 1 } else { 0 }]

@@ -59,7 +59,7 @@
 
 .note.banner { display: flex; flex-wrap: wrap; align-items: center; justify-content: center; gap: .6rem 1rem; }
 .banner > div { flex: 1 1 auto; }
-.banner > .onward { display: flex; flex: none; gap: .5rem; }
+.banner > .onward { display: flex; flex: none; gap: .5rem; outline: none; }
 .banner p { max-width: 26rem; }
 .banner .news { font-weight: 600; }
 
