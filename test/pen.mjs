@@ -19,9 +19,9 @@ const server = createServer((request, response) => {
 // It only ever opens this site, and its own sandbox won't start in a container.
 const profile = mkdtempSync(join(tmpdir(), "pen-"));
 const chromium = spawn(
-  process.env.CHROME_PATH || "chromium",
+  process.env.CHROME || process.env.CHROME_PATH || "chromium",
   ["--headless", "--no-sandbox", "--remote-debugging-pipe", `--user-data-dir=${profile}`],
-  { stdio: ["ignore", "ignore", "ignore", "pipe", "pipe"], timeout: 180_000 },
+  { stdio: ["ignore", "ignore", "ignore", "pipe", "pipe"], timeout: 300_000 },
 );
 
 const replies = [];
@@ -59,6 +59,7 @@ async function until(selector) {
 }
 
 async function openTaleOne() {
+  await move("mouse", { x: 0, y: 0 });
   await send("Storage.clearDataForOrigin", { origin: process.env.URL, storageTypes: "local_storage" });
   await send("Page.navigate", { url: process.env.URL });
   await until(".plot");
@@ -77,12 +78,23 @@ async function press(pointerType, at) {
   }
 }
 
-// Each way to press a plot.
+// Each way to point at a plot or press it.
 const devices = {
   async pen(at) {
     await press("pen", at);
     await move("pen", { x: -1, y: -1 });
   },
+  async hoveringPen(at) {
+    for (const name of ["C5", "D4", "D3"]) await move("pen", await middleOf(name));
+    await move("pen", at);
+    await sleep(100);
+    await press("pen", at);
+  },
+  async finger(at) {
+    await send("Input.dispatchTouchEvent", { type: "touchStart", touchPoints: [at] });
+    await send("Input.dispatchTouchEvent", { type: "touchEnd", touchPoints: [] });
+  },
+  restingMouse: at => move("mouse", at),
   async mouse(at) {
     await move("mouse", at);
     await press("mouse", at);
@@ -116,12 +128,39 @@ async function penTapsOnceToSeeAndAgainToPlace() {
   assert.equal((await told()).played, "D4");
 }
 
+const isPen = device => device === "pen" || device === "hoveringPen";
+
+// A click always places its tile. A tap does only where it's foretold, and a pen's only after its own.
+function places(first, second, isSamePlot) {
+  if (second === "restingMouse") return false;
+  return second === "mouse" || (isSamePlot && (isPen(first) || !isPen(second)));
+}
+
+async function everyPairOfDevices() {
+  for (const first of Object.keys(devices).filter(device => device !== "mouse")) {
+    for (const second of Object.keys(devices)) {
+      for (const name of ["D3", "D4"]) {
+        const taps = `${first} on D3, then ${second} on ${name}`;
+        await openTaleOne();
+        await tap(first, "D3");
+        await sleep(200);
+        assert.deepEqual({ taps, ...(await told()) }, { taps, foretold: "D3", played: undefined });
+        await tap(second, name);
+        await sleep(200);
+        const [foretold, played] = places(first, second, name === "D3") ? [undefined, name] : [name];
+        assert.deepEqual({ taps, ...(await told()) }, { taps, foretold, played });
+      }
+    }
+  }
+}
+
 try {
   const { targetId } = await send("Target.createTarget", { url: "about:blank" });
   ({ sessionId } = await send("Target.attachToTarget", { targetId, flatten: true }));
   await send("Emulation.setDeviceMetricsOverride", { width: 768, height: 1024, deviceScaleFactor: 1, mobile: true });
   await send("Emulation.setTouchEmulationEnabled", { enabled: true });
   await penTapsOnceToSeeAndAgainToPlace();
+  await everyPairOfDevices();
 } finally {
   server.close();
   chromium.kill();
