@@ -60,6 +60,7 @@ view PlotButton(spot: Spot) {
     aria-label={words.plot_label(@land[spot], spot, session.is_night)}
     tabindex={if pointer.tab_stop == spot { 0 } else { -1 }}
     on.pointerenter={pointer.hover(event, spot)}
+    on.pointermove={pointer.move(event, spot)}
     on.pointerleave={pointer.leave(event)}
     on.pointerdown={pointer.press(event)}
     on.click={pointer.click(spot)}

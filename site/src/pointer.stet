@@ -1,4 +1,4 @@
-// Which plot the player is pointing at, by mouse, finger or keyboard.
+// Which plot the player is pointing at, by mouse, finger, pen or keyboard.
 import ./rules/grid { Spot, across, middle, row_of }
 import ./session
 
@@ -8,7 +8,19 @@ pub var spot: Spot? = none
 var last_focused = middle
 pub live tab_stop = if session.land[@last_focused].ground == :sky { middle } else { @last_focused }
 
-var is_touching = false
+// Not every pen can hover, so they all tap as a finger does.
+type Device = mouse_or_keys | finger | pen
+
+var device = Device.mouse_or_keys
+
+fn device_of(event: PointerEvent) -> Device {
+  if event.pen { :pen } else if event.touch { :finger } else { :mouse_or_keys }
+}
+
+// Chromium makes up a mouse that enters and leaves plots along with a pen, but never moves in one.
+fn is_real_mouse(event: PointerEvent) -> Bool {
+  device_of(event) == :mouse_or_keys and @device != :pen
+}
 
 // A finger never leaves a plot, so without this its first tap on another map could place a tile.
 task forget_spot {
@@ -18,14 +30,23 @@ task forget_spot {
 }
 
 pub fn hover(event: PointerEvent, at: Spot) {
-  if not event.touch { @spot = at }
+  if is_real_mouse(event) { @spot = at }
+
+  // A pen's first tap only points, whatever was pointing before it.
+  if event.pen and @device != :pen { (@device, @spot) = (:pen, none) }
+}
+
+pub fn move(event: PointerEvent, at: Spot) {
+  if @device == :pen and device_of(event) == :mouse_or_keys {
+    (@device, @spot) = (:mouse_or_keys, at)
+  }
 }
 
 pub fn leave(event: PointerEvent) {
-  if not event.touch { @spot = none }
+  if is_real_mouse(event) { @spot = none }
 }
 
-pub fn press(event: PointerEvent) { @is_touching = event.touch }
+pub fn press(event: PointerEvent) { @device = device_of(event) }
 
 // A finger can't hover, and the mouse may be pointing away from the keyboard's plot. So a tap or a
 // key points at its plot if need be, and the next one places what's foretold there.
@@ -34,12 +55,12 @@ fn point_or_place(at: Spot) {
 }
 
 pub fn click(at: Spot) {
-  if @is_touching { point_or_place(at) } else { session.place_at(at) }
+  if @device == :mouse_or_keys { session.place_at(at) } else { point_or_place(at) }
 }
 
 pub fn focus(at: Spot) {
   @last_focused = at
-  if not @is_touching { @spot = at }
+  if @device == :mouse_or_keys { @spot = at }
 }
 
 pub fn blur(at: Spot) {
@@ -47,7 +68,7 @@ pub fn blur(at: Spot) {
 }
 
 pub fn key_down(event: KeyEvent, at: Spot) {
-  @is_touching = false
+  @device = :mouse_or_keys
   match event.key {
     "ArrowLeft" => step(at, 0, -2)
     "ArrowRight" => step(at, 0, 2)
