@@ -1,5 +1,5 @@
 import test_tabs { css }
-import ./helpers { open_quietly, plot }
+import ./helpers { open_quietly, open_save, plot }
 
 with test_tabs
 
@@ -20,4 +20,19 @@ test "a hybrid goes in the album the first time that it's made, and stays after 
   tab.click("Album")
   expect tab.texts(css(".found b")) == ["Kettlebridge"]
   expect tab.is_visible("You've made 1 of the 15 ways to be stuck halfway.")
+}
+
+test "a hybrid that a save lists twice counts once" {
+  tab = open_save(`{"album":["house_well","house_well"]}`)
+  expect tab.is_visible("Album 1/15")
+  tab.click("Album")
+  expect tab.texts(css(".found b")) == ["Damp Cottage"]
+  tab.click("Close")
+
+  tab.click("Tale 2")
+  tab.click(plot("D3"))
+  expect tab.count(css(".toast", showing: "New in your album: the Kettlebridge!")) == 1
+  expect tab.is_visible("Album 2/15")
+  tab.reload()
+  expect tab.is_visible("Album 2/15")
 }

@@ -142,6 +142,30 @@ test "wins that are lost to a garbled name or a null aren't lost without a word"
   expect tab.is_visible("Album 13/15") and warnings(tab) == [some_lost] and set_aside(tab) == text
 }
 
+fn expect_feast_begun(tab: BrowserTab) {
+  expect tab.is_visible("Bunbuku's Feast")
+  expect ["C3", "C5"].all(name => piece_at(tab, name).starts_with("Tanuki"))
+}
+
+test "if the open game's name is garbled, the shelved tale opens, and a later one is kept" {
+  tab = open_save(
+    `{"currenx":{"setup":{"sandbox":1},"moves":[]},"shelf":[{"setup":{"tale":"uproar"},"moves":[]}],"tales_won":["tea"],"best_scores":[[12,341]],"album":["house_well"]}`
+  )
+  expect warnings(tab) == [some_lost] and tab.is_visible("Uproar")
+  expect tab.texts(css(".chapters .won")) == ["1"] and tab.is_visible("Album 1/15")
+  tab.click("Tale 8")
+  for name in ["C3", "C5"] { place(tab, "Tanuki", name) }
+  for _ in 0..2 {
+    for mode in ["Festival", "Tales"] { tab.click(mode) }
+    expect_feast_begun(tab)
+    tab.reload()
+    expect_feast_begun(tab)
+  }
+
+  for button in ["Festival", "Choose a valley"] { tab.click(button) }
+  expect tab.texts(css(".bests li")) == ["Valley 12 best 341"]
+}
+
 test "a sound save, or none, brings no message" {
   tab = open_tab("/")
   expect tab.count(css(".toast")) == 0
