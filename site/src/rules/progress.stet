@@ -37,14 +37,21 @@ pub data Progress {
 
 pub Progress is Json
 
-// Each mode has one game at most. That's so at first, and only an edited save can break it.
-spec fn is_tidy(progress: Progress) -> Bool {
+// Each mode has one game at most. That's so at first and of whatever is read, and play keeps it so.
+pub spec fn is_tidy(progress: Progress) -> Bool {
   (every play in progress.shelf { mode_of(play.setup) != mode_of(progress.current.setup) })
     and every a in progress.shelf {
       every b in progress.shelf {
         if mode_of(a.setup) == mode_of(b.setup) { a == b }
       }
     }
+}
+
+// The page counts the hybrids that have been made by the album's size.
+pub spec fn has_no_repeats(album: [Hybrid]) -> Bool {
+  every later in 0..album.size {
+    every earlier in 0..later { album[earlier] != album[later] }
+  }
 }
 
 claim is_tidy(Progress {})
@@ -171,6 +178,8 @@ pub fn Progress.make(edit self, move: Move) -> Bool {
 
   claim @current.setup == old @current.setup and @shelf == old @shelf
   claim keeps_honors(old self, self)
+  claim if is_tidy(old self) { is_tidy(self) }
+  claim if has_no_repeats(old @album) { has_no_repeats(@album) }
 
   // However much is built on a festival's village, it's never scored.
   claim if mode_of(@current.setup) == :sandbox { identical(@best_scores, old @best_scores) }
@@ -209,12 +218,15 @@ spec fn is_credited(game: Game, before: Progress, after: Progress) -> Bool {
 // What has been earned stays earned, even after an Undo.
 fn Progress.honor(edit self, game: Game) {
   claim is_credited(game, old self, self)
+  claim if has_no_repeats(old @album) { has_no_repeats(@album) }
 
   spec seen = game.turns.flat_map(turn => turn.changes)
   for at, change in game.turns.flat_map(turn => turn.changes) {
     invariant every hybrid: Hybrid {
       @album.has(hybrid) == (old @album.has(hybrid) or makes(seen[..at], hybrid))
     }
+
+    invariant if has_no_repeats(old @album) { has_no_repeats(@album) }
 
     if hybrid_of(change.to) is some(hybrid) and not @album.has(hybrid) { @album.push(hybrid) }
   }

@@ -3,12 +3,16 @@ import json { Json }
 import ./game { Move }
 import ./hybrids { Hybrid }
 import ./play { Play, Setup }
-import ./progress { Progress, mode_of }
+import ./progress { Progress, has_no_repeats, is_tidy, mode_of }
 import ./tales { Tale }
 
 pub fn read_save(text: Str) -> Progress? {
   // A sound save is read just as it always was.
   claim if json.try_decode<Progress>(text) is some(sound) { result == sound }
+
+  // Whatever the text, no game can hide another or be lost to it, and no hybrid counts twice.
+  claim if result is some(opened) { is_tidy(opened) }
+  claim if result is some(opened) { has_no_repeats(opened.album) }
 
   if json.try_decode<Progress>(text) is some(sound) { sound } else { salvage(text) }
 }

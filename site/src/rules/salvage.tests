@@ -147,3 +147,27 @@ test "a garbled save is sound just when the library's strict reader says so" (pl
   strictly = some(json.decode_strict<Progress>(text)) catch _ { none }
   expect read_strictly(text) == strictly
 }
+
+test "whichever letter is damaged, a game that's played afterward is as it was left" {
+  set_time_limit(120s)
+  text = each(three_games, carried_village).trim()
+  letter = each("x", "", "\"", "}")
+  for at in 0..text.size {
+    var progress = read_save(text[..at] + letter + text[at + 1..]) else Progress {}
+    games = [Setup.tale(:feast), Setup.festival(3), Setup.sandbox(3)].map(setup => Play {
+      setup,
+      moves: [Move.place(:tanuki, 18)],
+    })
+
+    for game in games {
+      progress.start(game.setup)
+      progress.current.moves = game.moves
+    }
+
+    progress = read_save(json.encode(progress)) else panic("it was saved")
+    for game in games {
+      progress.switch_to(mode_of(game.setup))
+      expect progress.current == game
+    }
+  }
+}
