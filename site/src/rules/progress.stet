@@ -38,13 +38,10 @@ pub data Progress {
 pub Progress is Json
 
 // Each mode has one game at most. That's so at first and of whatever is read, and play keeps it so.
-pub spec fn is_tidy(progress: Progress) -> Bool {
-  (every play in progress.shelf { mode_of(play.setup) != mode_of(progress.current.setup) })
-    and every a in progress.shelf {
-      every b in progress.shelf {
-        if mode_of(a.setup) == mode_of(b.setup) { a == b }
-      }
-    }
+pub fn is_tidy(progress: Progress) -> Bool {
+  shelf = progress.shelf
+  shelf.all(play => mode_of(play.setup) != mode_of(progress.current.setup))
+    and shelf.all(a => shelf.all(b => mode_of(a.setup) != mode_of(b.setup) or a == b))
 }
 
 // The page counts the hybrids that have been made by the album's size.

@@ -136,7 +136,8 @@ test "one garbled letter costs at most the part that it's in" (place: u16, lette
   expect are_whole.count(is_whole => not is_whole) <= 1
 }
 
-test "whatever the page has saved is sound, however it's spaced" (progress: Progress) {
+test "whatever the page has saved is sound, however it's spaced" (drawn: Progress) {
+  progress = without_repeats(drawn)
   text = json.encode(progress)
   expect read_strictly(text) == progress and read_strictly(json.pretty(text)) == progress
 }
@@ -149,7 +150,6 @@ test "a garbled save is sound just when the library's strict reader says so" (pl
 }
 
 test "whichever letter is damaged, a game that's played afterward is as it was left" {
-  set_time_limit(120s)
   text = each(three_games, carried_village).trim()
   letter = each("x", "", "\"", "}")
   for at in 0..text.size {
@@ -169,5 +169,26 @@ test "whichever letter is damaged, a game that's played afterward is as it was l
       progress.switch_to(mode_of(game.setup))
       expect progress.current == game
     }
+  }
+}
+
+test "a garbled letter in the open game's name opens the tale that was left on the shelf" {
+  at = 2 + each(0.."current".size)
+  text = three_games[..at] + each("x", "") + three_games[at + 1..]
+  expect read_save(text)
+    == Progress { ..sound(), current: sound().shelf[0], shelf: [sound().shelf[1]] }
+}
+
+test "a save with two tales counts as damaged, and keeps the one that was played last" {
+  (left, played) =
+    (sound().shelf[0], Play { setup: :tale(:feast), moves: [Move.place(:tanuki, 18)] })
+  festival = sound().shelf[1]
+  for (current, shelf, kept) in [
+    (played, [left, festival], festival),
+    (festival, [left, played], played),
+  ] {
+    text = json.encode(Progress { ..sound(), current, shelf })
+    expect read_strictly(text) is none
+    expect read_save(text) == Progress { ..sound(), current, shelf: [kept] }
   }
 }
