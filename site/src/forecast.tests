@@ -1,7 +1,9 @@
 import test_tabs { BrowserTab, css, wait }
 import ./helpers {
-  open_festival, open_quietly, open_valley_seven, open_with_pleased_guest, piece_at, place, plot,
+  open_festival, open_quietly, open_valley_seven, open_with_pleased_guest, piece_at, place,
+  play_to_last_tile, plot,
 }
+import ./rules/grid
 
 with test_tabs
 
@@ -44,6 +46,38 @@ test "a tanuki that would become a hybrid shows no bubble, for a vote or a wish"
   tab.hover(plot(name))
   expect tab.count(css("[data-spot=C4] .ghost-piece .hybrid")) == 1
   expect tab.count(css("[data-wish^=C4]")) == 0 and tab.count(css("[data-wish^=C5]")) == 1
+}
+
+// Such as "G3 lantern", for each of the bubbles that the selector matches.
+fn bubbles(tab: BrowserTab, selector: Str) -> List<Text> {
+  grid.all_spots
+    .map(spot => css("[data-wish^={grid.name_of(spot)}]:has({selector})"))
+    .filter(target => tab.count(target) > 0)
+    .map(target => tab.attribute(target, "data-wish") else panic("a bubble names its wish"))
+}
+
+fn wishes(tab: BrowserTab) -> List<Text> { bubbles(tab, ".bubble:not(.vote)") }
+
+test "a kettle that would become a well no longer wishes for a lantern, but still shows its vote" {
+  tab = open_quietly()
+  play_to_last_tile(tab)
+  place(tab, "Lantern", "G6")
+  wait(5s)
+  for button in ["Keep building", "Kettle"] { tab.click(button) }
+  before = wishes(tab)
+  tab.hover(plot("H4"))
+  expect tab.texts(css(".promise")) == ["−16 joy"]
+  expect tab.texts(css(".foreseen li")).has("The kettle at G3 would become a well.")
+  expect tab.count(css("[data-spot=G3] .ghost-piece .disguise")) == 1
+  expect wishes(tab).map(wish => wish[..2])
+    == ["E1", "F1", "C2", "F2", "A3", "F4", "C6", "E6", "D7"]
+  expect wishes(tab).all(wish => before.has(wish)) and bubbles(tab, ".vote").is_empty()
+
+  tab.hover("Album")
+  expect piece_at(tab, "G3") == "Tanuki as a kettle" and wishes(tab).has("G3 lantern")
+  tab.click("Tanuki")
+  tab.hover(plot("H4"))
+  expect bubbles(tab, ".vote").has("G3 lantern")
 }
 
 test "nothing is foretold until the last ripple has been shown" {
