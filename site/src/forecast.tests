@@ -1,9 +1,14 @@
+import json
 import test_tabs { BrowserTab, css, wait }
 import ./helpers {
-  open_festival, open_quietly, open_valley_seven, open_with_pleased_guest, piece_at, place,
-  play_to_last_tile, plot,
+  open_festival, open_quietly, open_save, open_valley_seven, open_with_pleased_guest, piece_at,
+  place, play_to_last_tile, plot,
 }
 import ./rules/grid
+import ./rules/land { Tile }
+import ./rules/progress { Progress }
+import ./rules/saves { carried_village }
+import ./rules/needs
 
 with test_tabs
 
@@ -78,6 +83,33 @@ test "a kettle that would become a well no longer wishes for a lantern, but stil
   tab.click("Tanuki")
   tab.hover(plot("H4"))
   expect bubbles(tab, ".vote").has("G3 lantern")
+}
+
+test "in every forecast, a wish shows only on a piece that stays as it is, and no vote is lost" {
+  set_time_limit(120s)
+  game = json.decode<Progress>(carried_village).current.game()
+  land = game.village.land
+  tile = each(game.hand)
+  tab = open_save(carried_village)
+  tab.click(words.tile_name(tile))
+  for pointed in game.village.spots_for(tile) {
+    after = game.after(:place(tile, pointed)) else panic("the tile suits the plot")
+    var wished = List<Text>(), voted = List<Text>()
+    for spot in grid.all_spots {
+      piece = after.village.land[spot].piece
+      if tile == Tile.tanuki and grid.distance(pointed, spot) == 1 {
+        if piece is not some(:tanuki([_, _, ..]))
+            and needs.request(land, spot, pointed) is some(form) {
+          voted.push("{grid.name_of(spot)} {form.noun}")
+        }
+      } else if piece == land[spot].piece and needs.wish_at(land, spot) is some(form) {
+        wished.push("{grid.name_of(spot)} {form.noun}")
+      }
+    }
+
+    tab.hover(plot(grid.name_of(pointed)))
+    expect (wishes(tab), bubbles(tab, ".vote")) == (wished, voted)
+  }
 }
 
 test "nothing is foretold until the last ripple has been shown" {
