@@ -21,15 +21,18 @@ fn would_listen(plot: Plot) -> Bool {
 }
 
 // The neighbors of that tanuki show what they ask of it, and everyone else shows their own wish.
+// One that's drawn in a foretold shape shows no wish, since that would be its old shape's.
 pub view Bubble(spot: Spot) {
-  // A hybrid wishes for nothing, and neither does one that's only foretold.
-  if forecast.ghost_at(spot) is some(:tanuki([_, _, ..])) { return }
+  ghost = forecast.ghost_at(spot)
+
+  // A hybrid asks for nothing, and neither does one that's only foretold.
+  if ghost is some(:tanuki([_, _, ..])) { return }
 
   if @listener is some(listener) and grid.distance(listener, spot) == 1 {
     if needs.request(session.land, spot, listener) is some(form) {
       <Thought spot={spot} form={form} is_vote={true}/>
     }
-  } else if needs.wish_at(session.land, spot) is some(form) {
+  } else if ghost is not some(:tanuki(_)) and needs.wish_at(session.land, spot) is some(form) {
     <Thought spot={spot} form={form} is_vote={false}/>
   }
 }
