@@ -43,3 +43,9 @@ test "the fox lets a guest pass by if there's no meadow for it" {
   game = Game(read_map(" H ~"), :carts([[Tile.tanuki]]), guests: guests.coming_to(1))
   expect play_out(game).visits == [:passed_by]
 }
+
+test "the fox lets a guest pass by if night falls before she's down to one tile" {
+  game = play_out(valley.festival(129))
+  expect game.visits[4] == :passed_by and game.hand == [Tile.building(:bridge)]
+  expect game.score() == 493
+}
