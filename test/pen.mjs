@@ -14,7 +14,9 @@ const server = createServer((request, response) => {
   const file = join(process.env.SITE, request.url === "/" ? "index.html" : request.url);
   response.setHeader("content-type", types[extname(file)]);
   response.end(readFileSync(file));
-}).listen(process.env.PORT, "127.0.0.1");
+}).listen(0, "127.0.0.1");
+await once(server, "listening");
+const origin = `http://127.0.0.1:${server.address().port}`;
 
 // It only ever opens this site, and its own sandbox won't start in a container.
 const profile = mkdtempSync(join(tmpdir(), "pen-"));
@@ -60,8 +62,8 @@ async function until(selector) {
 
 async function openTaleOne() {
   await move("mouse", { x: 0, y: 0 });
-  await send("Storage.clearDataForOrigin", { origin: process.env.URL, storageTypes: "local_storage" });
-  await send("Page.navigate", { url: process.env.URL });
+  await send("Storage.clearDataForOrigin", { origin, storageTypes: "local_storage" });
+  await send("Page.navigate", { url: origin });
   await until(".plot");
 }
 
