@@ -1,6 +1,7 @@
-import test_tabs { BrowserTab, css, open_blank_tab, wait }
+import test_tabs { BrowserTab, css, wait }
 import ./helpers {
-  act_out, open_as_the_fox_left, open_festival, open_with_pleased_guest, piece_at, place, plot,
+  act_out, open_as_the_fox_left, open_festival, open_save, open_touch_screen,
+  open_with_pleased_guest, piece_at, place, plot,
 }
 import ./rules/game { Move }
 import ./rules/saves { three_games }
@@ -96,15 +97,6 @@ test "when the festival is over, the whole map, both buttons and Undo fit on a p
   }
 }
 
-fn open_on_phone(width: Int, height: Int) -> BrowserTab {
-  tab = open_blank_tab()
-  tab.add_touch_screen()
-  tab.resize(width, height)
-  tab.visit("/")
-  tab.tap("Sound")
-  tab
-}
-
 // The page is at its top, and shows all that's needed to begin.
 fn expect_tale_in_sight(tab: BrowserTab, title: Str, width: F64, height: F64) {
   expect tab.bounding_box(css(".page")).y == 0.0 and tab.texts(css(".tale h2")) == [title]
@@ -115,7 +107,7 @@ fn expect_tale_in_sight(tab: BrowserTab, title: Str, width: F64, height: F64) {
 }
 
 test "on an upright phone the first tale is played, and the second begun, without scrolling" {
-  tab = open_on_phone(375, 667)
+  tab = open_touch_screen(375, 667)
   expect_tale_in_sight(tab, "Tea for Two", 375.0, 667.0)
   for _ in 0..2 { tab.tap(plot("D4")) }
   wait(3s)
@@ -140,7 +132,7 @@ test "on a phone, either way up, every tale fits as it opens, and as it's lost o
   set_time_limit(120s)
   tale = each(Tale.all)
   (width, height) = each((375, 667), (844, 390))
-  tab = open_on_phone(width, height)
+  tab = open_touch_screen(width, height)
   tab.set_frame_rate(4)
   tab.click("Tale {tale.number()}")
   for moves in [losing_moves(tale), winning_moves(tale)] {
@@ -167,7 +159,7 @@ test "however a tale is opened, it's at the top of the page" {
     (["C3"], "Try again", "Tea for Two"),
     ([], "Tales", "Tea for Two"),
   )
-  tab = open_on_phone(375, 667)
+  tab = open_touch_screen(375, 667)
   if button == "Tales" { tab.tap("Festival") }
   for name in played { tab.click(plot(name)) }
   wait(3s)
@@ -226,9 +218,7 @@ test "a ripple is shown one change at a time, nearest first" {
 }
 
 test "all of a long ripple is foretold, shown and told, one change at a time" {
-  tab = open_festival()
-  tab.store(:local, "teakettle-village", three_games)
-  tab.reload()
+  tab = open_save(three_games)
   order = ["E3", "F3", "E4", "G4", "F5", "F2", "D3", "H4", "G5", "F6", "G6", "E1", "D2", "C4"]
   after = order.map(name => piece_at(tab, name))
   tab.click("Undo")

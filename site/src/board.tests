@@ -1,6 +1,6 @@
 import json
 import test_tabs { BrowserTab, css, wait }
-import ./helpers { act_out, open_quietly, place, plot }
+import ./helpers { act_out, open_quietly, open_save, place, plot }
 import ./rules/land { Plot }
 import ./rules/progress { Progress }
 import ./rules/saves { three_games }
@@ -81,9 +81,7 @@ fn expect_drawn(tab: BrowserTab, plots: [Plot], is_night: Bool) {
 
 test "in a full valley every disguise drops at night and is back at dawn, and no building changes" {
   plots = json.decode<Progress>(three_games).current.game().village.land
-  tab = open_quietly()
-  tab.store(:local, "teakettle-village", three_games)
-  tab.reload()
+  tab = open_save(three_games)
   expect_drawn(tab, plots, is_night: false)
   tab.click("Call the night")
   expect_drawn(tab, plots, is_night: true)

@@ -1,18 +1,10 @@
-import test_tabs { BrowserTab, css, role }
-import ./helpers { open_festival, open_save, piece_at, place }
+import test_tabs { css, role }
+import ./helpers { choose, open_festival, open_save, piece_at, place, saved_text, store_save }
 import ./rules/saves { three_games }
 
 with test_tabs
 
 const refusal = "A valley's number is a whole number from 1 to 999999."
-
-fn choose(tab: BrowserTab, typed: Str) {
-  tab.click("Choose a valley")
-  tab.type("Valley number", typed)
-  tab.click("Open")
-}
-
-fn saved(tab: BrowserTab) -> Text? { tab.stored(:local, "teakettle-village") }
 
 test "a valley is opened by its number, and an earlier one from the list of best scores" {
   tab = open_save(three_games)
@@ -22,12 +14,12 @@ test "a valley is opened by its number, and an earlier one from the list of best
   expect tab.count(role(:dialog)) == 0 and tab.texts(css(".fox-score")) == ["525"]
 
   place(tab, "Tanuki", "D4")
-  before = saved(tab)
+  before = saved_text(tab)
   choose(tab, "7")
-  expect saved(tab) == before and tab.count(css("dialog")) == 0
+  expect saved_text(tab) == before and tab.count(css("dialog")) == 0
   for typed in ["0", "1000000", "2.5", "tea", ""] {
     choose(tab, typed)
-    expect tab.texts(css("dialog [role=alert]")) == [refusal] and saved(tab) == before
+    expect tab.texts(css("dialog [role=alert]")) == [refusal] and saved_text(tab) == before
     tab.click("Close")
   }
 
@@ -35,7 +27,7 @@ test "a valley is opened by its number, and an earlier one from the list of best
   tab.click("Valley 12 best 366")
   expect tab.is_visible("Leave this village?")
   tab.click("Stay")
-  expect saved(tab) == before and piece_at(tab, "D4").starts_with("Tanuki")
+  expect saved_text(tab) == before and piece_at(tab, "D4").starts_with("Tanuki")
 
   tab.click("Choose a valley")
   tab.click("Valley 12 best 366")
@@ -47,10 +39,10 @@ test "a valley is opened by its number, and an earlier one from the list of best
 test "choosing the valley that's open leaves even a finished festival as it is" {
   tab = open_save(three_games)
   tab.click("Festival")
-  before = saved(tab)
+  before = saved_text(tab)
   tab.click("Choose a valley")
   tab.click("Valley 12 best 366")
-  expect saved(tab) == before and tab.is_visible("Night 5 of 5")
+  expect saved_text(tab) == before and tab.is_visible("Night 5 of 5")
 }
 
 test "best scores are listed in order of number, even one from past the last to choose" {
@@ -100,7 +92,7 @@ test "a choice can't give up a village from another tab that this one hasn't hea
   built = `{"current":{"setup":{"festival":1},"moves":[{"place":["tanuki",26]}]}}`
   tab.click("Choose a valley")
   tab.type("Valley number", "7")
-  tab.store(:local, "teakettle-village", built, is_heard: false)
+  store_save(tab, built, is_heard: false)
   tab.click("Open")
   expect tab.is_visible("Valley 1") and piece_at(tab, "C4") == "Tanuki as a house"
 }

@@ -1,5 +1,5 @@
 import test_tabs { BrowserTab, css, wait }
-import ./helpers { open_festival, open_quietly, place, plot }
+import ./helpers { figures, open_festival, open_quietly, place, plot }
 
 with test_tabs
 
@@ -14,7 +14,7 @@ fn plot_in(line: Str) -> Text {
 
 // Checks a turn's applause and marks as they're foretold, as they're told, and as it's paid.
 fn take_turn(tab: BrowserTab, tile: Str, name: Str, earns: Int, marks: Str = "") {
-  before = tab.texts(css(".figures dd"))[1].to_int() else panic("applause is a number")
+  before = figures(tab)[1].to_int() else panic("applause is a number")
   ending = if earns == 0 { " joy" } else { " joy, +{earns} applause" }
   tab.click(tile)
   tab.hover(plot(name))
@@ -24,7 +24,7 @@ fn take_turn(tab: BrowserTab, tile: Str, name: Str, earns: Int, marks: Str = "")
   tab.click(plot(name))
   wait(5s)
   expect tab.texts(css(".past h3"))[0].ends_with(ending) and marked(tab, ".past") == marks
-  expect tab.texts(css(".figures dd"))[1] == "{before + earns}"
+  expect figures(tab)[1] == "{before + earns}"
 }
 
 test "changes that would have happened anyway are marked, and are neither promised nor paid for" {
@@ -36,7 +36,7 @@ test "changes that would have happened anyway are marked, and are neither promis
   expect tab.texts(css(".past li")).map(line => plot_in(line)) == ["D4", "B5", "C6"]
   expect tab.texts(css(".past li"))[1].ends_with(". Would have happened anyway.")
   take_turn(tab, "Kettle", "F6", earns: 0, marks: "D4 B5")
-  expect tab.texts(css(".figures dd")) == ["24", "15", "0", "39"]
+  expect figures(tab) == ["24", "15", "0", "39"]
 
   tab.click("Greet the morning")
   take_turn(tab, "Tanuki", "E6", earns: 0, marks: "D4 C6 B5")
@@ -47,7 +47,7 @@ test "changes that would have happened anyway are marked, and are neither promis
   expect tab.count(css(".foreseen li")) == 5
   expect tab.texts(css(".foreseen .anyway")) == List.filled(5, "Would happen anyway.")
   take_turn(tab, "House", "G2", earns: 0, marks: "E4 D4 E6 B5 C6")
-  expect tab.texts(css(".figures dd")) == ["44", "25", "0", "93"]
+  expect figures(tab) == ["44", "25", "0", "93"]
 }
 
 test "free build has no applause, so it marks nothing" {

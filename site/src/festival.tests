@@ -1,11 +1,13 @@
+import json
 import test_tabs { BrowserTab, css, wait }
-import ./helpers { act_out, open_festival, open_save, open_with_pleased_guest, piece_at, place }
+import ./helpers {
+  act_out, before_last_tile, figures, open_festival, open_save, open_with_pleased_guest, piece_at,
+  place,
+}
 import ./rules/game { Move }
-import ./rules/saves { three_games }
+import ./rules/progress { Progress }
 
 with test_tabs
-
-fn figures(tab: BrowserTab) -> List<Text> { tab.texts(css(".figures dd")) }
 
 // This leaves a kettle and a well by a house for 9 joy, after a ripple of two, and a hybrid that
 // brings 1 each to the shrine and the house by it. The real kettle is far from everyone.
@@ -142,21 +144,20 @@ test "copying the fox's moves ends in a tie with her, and then there's another v
 }
 
 // Valley 12's last ripple has just begun, and the festival will end with 341.
-fn start_last_ripple(best_scores: Str) -> BrowserTab {
-  tab = open_save(three_games.replace("[[12,366]]", best_scores))
-  tab.click("Festival")
-  tab.click("Undo")
+fn start_last_ripple(bests: [(Int, Int)]) -> BrowserTab {
+  saved = Progress { ..before_last_tile(), best_scores: Map.of(bests, best => best) }
+  tab = open_save(json.encode(saved))
   place(tab, "Lantern", "G6")
   tab
 }
 
 test "a best score changes only as the last night is shown to fall" {
-  (saved, before, after) = each(
-    ("[]", "Valley 12", "Valley 12 · your best is 341"),
-    ("[[12,300]]", "Valley 12 · your best is 300", "Valley 12 · your best is 341"),
-    ("[[12,366]]", "Valley 12 · your best is 366", "Valley 12 · your best is 366"),
+  (bests, before, after) = each<(List<(Int, Int)>, Text, Text)>(
+    ([], "Valley 12", "Valley 12 · your best is 341"),
+    ([(12, 300)], "Valley 12 · your best is 300", "Valley 12 · your best is 341"),
+    ([(12, 366)], "Valley 12 · your best is 366", "Valley 12 · your best is 366"),
   )
-  tab = start_last_ripple(saved)
+  tab = start_last_ripple(bests)
 
   // There are two changes, and then two seconds to look at them.
   for _ in 0..7 {
@@ -168,7 +169,7 @@ test "a best score changes only as the last night is shown to fall" {
 }
 
 test "the list of best scores doesn't give the score away either" {
-  tab = start_last_ripple("[[12,300],[3,400]]")
+  tab = start_last_ripple([(12, 300), (3, 400)])
   tab.click("Choose a valley")
   expect tab.texts(css(".bests li")) == ["Valley 3 best 400", "Valley 12 best 300"]
   wait(3s)
@@ -176,7 +177,7 @@ test "the list of best scores doesn't give the score away either" {
 }
 
 test "a best score isn't lost if the last ripple is cut short" {
-  tab = start_last_ripple("[]")
+  tab = start_last_ripple([])
   if each(true, false) { tab.reload() } else { tab.click("Undo") }
   expect tab.is_visible("Valley 12 · your best is 341")
 }

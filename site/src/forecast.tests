@@ -1,8 +1,8 @@
 import json
 import test_tabs { BrowserTab, css, wait }
 import ./helpers {
-  open_festival, open_quietly, open_save, open_valley_seven, open_with_pleased_guest, piece_at,
-  place, play_to_last_tile, plot,
+  figures, open_festival, open_quietly, open_save, open_valley_seven, open_with_pleased_guest,
+  piece_at, place, play_to_last_tile, plot,
 }
 import ./rules/grid
 import ./rules/land { Tile }
@@ -209,5 +209,5 @@ test "the forecast warns that a waiting guest would pass by, which costs nothing
   expect guest_news(tab, "Kettle", "F6") == "Last tile! The guest would pass by."
   tab.click(plot("F6"))
   wait(5s)
-  expect tab.texts(css(".figures dd")) == ["24", "15", "0", "39"]
+  expect figures(tab) == ["24", "15", "0", "39"]
 }

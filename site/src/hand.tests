@@ -1,5 +1,5 @@
 import test_tabs { css, wait }
-import ./helpers { open_festival, open_valley_seven, piece_at, place, plot }
+import ./helpers { open_festival, open_valley_seven, piece_at, place }
 
 with test_tabs
 

@@ -1,11 +1,25 @@
 import json
-import test_tabs { BrowserTab, css, open_tab, wait }
+import test_tabs { BrowserTab, css, open_blank_tab, open_tab, wait }
 import ./rules/fox
 import ./rules/game { Move }
 import ./rules/grid
 import ./rules/play { Play }
 import ./rules/progress { Progress }
+import ./rules/saves { three_games }
 import ./words
+
+// This is spelled apart from the page's own, since a page that changed it would lose every save.
+const save_key = "teakettle-village"
+
+pub fn saved_text(tab: BrowserTab) -> Text? { tab.stored(:local, save_key) }
+
+// The old text of a damaged save.
+pub fn set_aside(tab: BrowserTab) -> Text? { tab.stored(:local, "{save_key}.unread") }
+
+// The page hears this as another tab's save, unless `is_heard` is false.
+pub fn store_save(tab: BrowserTab, text: Str, is_heard: Bool = true) {
+  tab.store(:local, save_key, text, is_heard: is_heard)
+}
 
 // Sound needs a real browser, which is much slower than the simulated one.
 pub fn open_quietly() -> BrowserTab {
@@ -14,10 +28,19 @@ pub fn open_quietly() -> BrowserTab {
   tab
 }
 
+pub fn open_touch_screen(width: Int, height: Int) -> BrowserTab {
+  tab = open_blank_tab()
+  tab.add_touch_screen()
+  tab.resize(width, height)
+  tab.visit("/")
+  tab.tap("Sound")
+  tab
+}
+
 // Opens the page on what an earlier visit left in the browser.
 pub fn open_save(text: Str) -> BrowserTab {
   tab = open_quietly()
-  tab.store(:local, "teakettle-village", text, is_heard: false)
+  store_save(tab, text, is_heard: false)
   tab.reload()
   tab
 }
@@ -52,6 +75,9 @@ pub fn piece_at(tab: BrowserTab, name: Str) -> Text {
   label[4..]
 }
 
+// The panel's numbers, which at the festival are the joy, the applause, the gifts and the score.
+pub fn figures(tab: BrowserTab) -> List<Text> { tab.texts(css(".figures dd")) }
+
 pub fn place(tab: BrowserTab, tile: Str, name: Str) {
   tab.click(css(".tile[aria-label='{tile}']"))
   tab.click(plot(name))
@@ -83,9 +109,9 @@ pub fn open_with_pleased_guest() -> BrowserTab {
   tab
 }
 
-pub fn choose(tab: BrowserTab, number: Int) {
+pub fn choose(tab: BrowserTab, typed: Str) {
   tab.click("Choose a valley")
-  tab.type("Valley number", "{number}")
+  tab.type("Valley number", typed)
   tab.click("Open")
 }
 
@@ -100,7 +126,7 @@ const valley_twelve = [
 // Plays the festival in valley 12 but for its last tile. With the lantern at G6, it scores 341.
 pub fn play_to_last_tile(tab: BrowserTab) {
   tab.click("Festival")
-  choose(tab, 12)
+  choose(tab, "12")
   for day, tiles in valley_twelve {
     if day > 0 {
       wait(10s)
@@ -110,4 +136,22 @@ pub fn play_to_last_tile(tab: BrowserTab) {
 
     for (tile, name) in tiles { place(tab, tile, name) }
   }
+}
+
+// Free build has a house, and the festival in valley 12 has just its lantern left to place.
+pub fn before_last_tile() -> Progress {
+  var saved = Progress {}
+  saved.switch_to(:sandbox)
+  expect saved.make(:place(:building(:house), 17))
+  saved.start(:festival(12))
+  saved.current.moves = json.decode<Progress>(three_games).shelf[1].moves
+  saved.current.undo()
+  saved
+}
+
+// Valley 12's last night is shown to have fallen, with the lantern at G6.
+pub fn expect_finished_festival(tab: BrowserTab) {
+  expect tab.is_visible("Night 5 of 5") and tab.is_visible("Valley 12 · your best is 341")
+  expect figures(tab) == ["116", "75", "0", "341"]
+  expect tab.texts(css(".banner button")) == ["Keep building", "Next valley"]
 }

@@ -1,6 +1,6 @@
 import json
 import test_tabs { BrowserTab, open_blank_tab, open_tab, role, wait }
-import ./helpers { plot }
+import ./helpers { plot, store_save }
 import ./rules/fox
 import ./rules/progress { Progress }
 
@@ -59,7 +59,7 @@ fn open_before_a_dance() -> BrowserTab {
   while fox.best_move(saved.current.game()) is some(move) { expect saved.make(move) }
   saved.switch_to(:sandbox)
   tab = open_blank_tab()
-  tab.store(:local, "teakettle-village", json.encode(saved))
+  store_save(tab, json.encode(saved))
   tab.visit("/")
   tab
 }

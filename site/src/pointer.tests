@@ -1,5 +1,5 @@
-import test_tabs { BrowserTab, css, open_blank_tab }
-import ./helpers { open_festival, open_quietly, piece_at, plot }
+import test_tabs { BrowserTab, css }
+import ./helpers { open_festival, open_quietly, open_touch_screen, piece_at, plot }
 
 with test_tabs
 
@@ -20,9 +20,7 @@ test "the arrow keys walk the map without leaving it, and Enter places a tile" {
 }
 
 test "a finger's first tap points, and a second on the same plot places" {
-  tab = open_blank_tab()
-  tab.add_touch_screen()
-  tab.visit("/")
+  tab = open_touch_screen(1280, 800)
   tab.tap("Festival")
   tab.tap(plot("B3"))
   tab.tap(plot("C3"))
@@ -32,9 +30,7 @@ test "a finger's first tap points, and a second on the same plot places" {
 }
 
 test "a plot that a finger pointed at is forgotten when the map changes" {
-  tab = open_blank_tab()
-  tab.add_touch_screen()
-  tab.visit("/")
+  tab = open_touch_screen(1280, 800)
   tab.tap(plot("D4"))
   expect tab.count(css(".cursor")) == 1
 

@@ -1,9 +1,11 @@
 import json
 import test_tabs { BrowserTab, css, open_tab, wait }
-import ./helpers { choose, open_festival, open_quietly, piece_at, place, play_to_last_tile, plot }
+import ./helpers {
+  before_last_tile, choose, expect_finished_festival, open_festival, open_quietly, piece_at, place,
+  play_to_last_tile, plot, saved_text, store_save,
+}
 import ./rules/play { Play }
 import ./rules/progress { Mode, Progress }
-import ./rules/saves { three_games }
 
 with test_tabs
 
@@ -46,14 +48,13 @@ fn run_errand(edit saved: Progress, errand: Errand, mode: Mode) {
   }
 }
 
-// The page hears this as another tab's save.
-fn save(tab: BrowserTab, saved: Progress) {
-  tab.store(:local, "teakettle-village", json.encode(saved))
+fn save_from_another_tab(tab: BrowserTab, saved: Progress) {
+  store_save(tab, json.encode(saved))
   wait(1s)
 }
 
 fn saved_games(tab: BrowserTab) -> List<Play> {
-  text = tab.stored(:local, "teakettle-village") else panic("a game has been saved")
+  text = saved_text(tab) else panic("a game has been saved")
   saved = json.try_decode<Progress>(text) else panic("the save can be read")
   saved.shelf + [saved.current]
 }
@@ -70,11 +71,11 @@ test "a yes only ever gives up the village that was asked about, while it's the 
   asked.switch_to(mode)
   tab = open_quietly()
   for errand in Errand.all {
-    save(tab, asked)
+    save_from_another_tab(tab, asked)
     tab.click("Start over")
     var since = copy asked
     run_errand(edit since, errand, mode)
-    save(tab, since)
+    save_from_another_tab(tab, since)
 
     if tab.is_visible("Leave it") { tab.click("Leave it") }
     kept = saved_games(tab)
@@ -84,12 +85,6 @@ test "a yes only ever gives up the village that was asked about, while it's the 
 }
 
 const question = "Leave this village?"
-
-fn expect_last_night(tab: BrowserTab) {
-  expect tab.is_visible("Night 5 of 5") and tab.is_visible("Valley 12 · your best is 341")
-  expect tab.texts(css(".figures dd")) == ["116", "75", "0", "341"]
-  expect tab.texts(css(".banner button")) == ["Keep building", "Next valley"]
-}
 
 fn expect_next_valley(tab: BrowserTab) {
   expect tab.is_visible("Valley 13") and tab.is_visible("Day 1 of 5")
@@ -107,7 +102,7 @@ test "more presses of Enter and Space, after the last tile, cost neither village
     for _ in 0..5 { tab.press(key) }
   }
 
-  expect_last_night(tab)
+  expect_finished_festival(tab)
   tab.click("Free build")
   expect piece_at(tab, "B3") == "House" and tab.count(css(".board .entrance")) == 1
 }
@@ -121,7 +116,7 @@ test "Space after the Festival tab keeps a finished festival, and Tab reaches Ne
   tab.reload()
   tab.click("Festival")
   tab.press("space")
-  expect_last_night(tab)
+  expect_finished_festival(tab)
   for _ in 0..20 {
     if not tab.is_focused("Next valley") { tab.press("tab") }
   }
@@ -135,25 +130,14 @@ test "leaving asks during the last ripple, and doesn't once night has fallen" {
   play_to_last_tile(tab)
   place(tab, "Lantern", "G6")
   button = each("Another valley", "Start over", "Choose a valley")
-  if button == "Choose a valley" { choose(tab, 5) } else { tab.click(button) }
+  if button == "Choose a valley" { choose(tab, "5") } else { tab.click(button) }
   expect tab.is_visible(question)
   tab.click("Stay")
   expect tab.is_visible("Day 5 of 5")
   wait(5s)
-  expect_last_night(tab)
+  expect_finished_festival(tab)
   tab.click("Another valley")
   expect_next_valley(tab)
-}
-
-// Free build has a house, and the festival in valley 12 has just its lantern left to place.
-fn before_last_tile() -> Progress {
-  var saved = Progress {}
-  saved.switch_to(:sandbox)
-  expect saved.make(:place(:building(:house), 17))
-  saved.start(:festival(12))
-  saved.current.moves = json.decode<Progress>(three_games).shelf[1].moves
-  saved.current.undo()
-  saved
 }
 
 test "wherever the focus was in the last ripple, and whatever it opened, stray keys cost nothing" {
@@ -165,7 +149,7 @@ test "wherever the focus was in the last ripple, and whatever it opened, stray k
   // Only the tray comes after the map, so Shift+Tab goes through all the other controls.
   var steps = 0
   loop {
-    save(tab, before_last_tile())
+    save_from_another_tab(tab, before_last_tile())
     tab.reload()
     tab.press_in(plot("G6"), "enter")
     games = saved_games(tab)
@@ -191,11 +175,11 @@ test "at every moment, a festival is given up without a question only if it's sh
   tab = open_quietly()
   var answers = List<Bool>()
   for half_seconds in 0..8 {
-    save(tab, before_last_tile())
+    save_from_another_tab(tab, before_last_tile())
     tab.click(plot("G6"))
     wait(500ms * half_seconds)
     is_over = tab.is_visible("Night 5 of 5")
-    if button == "Choose a valley" { choose(tab, 5) } else { tab.click(button) }
+    if button == "Choose a valley" { choose(tab, "5") } else { tab.click(button) }
     expect tab.is_visible(question) == not is_over
     answers.push(is_over)
     tab.click(if is_over { "Festival" } else { "Leave it" })
@@ -207,10 +191,10 @@ test "at every moment, a festival is given up without a question only if it's sh
 
 test "no button gives up a festival that another tab has reopened, unknown to this one" {
   tab = open_quietly()
-  save(tab, before_last_tile())
+  save_from_another_tab(tab, before_last_tile())
   tab.click(plot("G6"))
   wait(5s)
-  tab.store(:local, "teakettle-village", json.encode(before_last_tile()), is_heard: false)
+  store_save(tab, json.encode(before_last_tile()), is_heard: false)
   tab.click(each("Another valley", "Start over", "Keep building", "Next valley"))
   expect saved_games(tab).has(before_last_tile().current)
 }

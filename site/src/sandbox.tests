@@ -1,15 +1,14 @@
 import json
 import test_tabs { BrowserTab, css, open_tab, wait }
 import ./helpers {
-  choose, open_as_the_fox_left, open_quietly, open_save, piece_at, place, play_to_last_tile,
+  choose, expect_finished_festival, figures, open_as_the_fox_left, open_quietly, open_save,
+  piece_at, place, play_to_last_tile, saved_text, store_save,
 }
 import ./rules/grid
 import ./rules/progress { Progress }
 import ./rules/saves { carried_village, three_games }
 
 with test_tabs
-
-fn figures(tab: BrowserTab) -> List<Text> { tab.texts(css(".figures dd")) }
 
 fn is_from_festival(tab: BrowserTab) -> Bool { tab.has_text(css(".story"), "festival") }
 
@@ -32,12 +31,12 @@ test "a village that was carried over isn't left without asking, even with nothi
 
 test "choosing the open valley keeps a village that was carried over, and any other is empty" {
   tab = open_save(carried_village)
-  choose(tab, 12)
+  choose(tab, "12")
   expect tab.count(css("dialog")) == 0 and figures(tab) == ["137", "2"]
-  choose(tab, 5)
+  choose(tab, "5")
   tab.click("Leave it")
   expect tab.is_visible("Valley 5") and figures(tab) == ["0", "0"]
-  choose(tab, 12)
+  choose(tab, "12")
   expect tab.is_visible("Valley 12") and figures(tab) == ["0", "0"] and not is_from_festival(tab)
 }
 
@@ -63,12 +62,6 @@ fn play_valley_twelve(tab: BrowserTab) -> List<Text> {
   at_dusk = plots(tab)
   wait(1s)
   at_dusk
-}
-
-fn expect_finished_festival(tab: BrowserTab) {
-  expect tab.is_visible("Night 5 of 5") and tab.is_visible("Valley 12 · your best is 341")
-  expect figures(tab) == ["116", "75", "0", "341"]
-  expect tab.texts(css(".banner button")) == ["Keep building", "Next valley"]
 }
 
 fn expect_as_carried_over(tab: BrowserTab, at_dusk: [Text]) {
@@ -160,16 +153,14 @@ test "the last night's guest stays at the festival, and its plot is free to buil
 
 const question = "Replace your village in Free build?"
 
-fn saved(tab: BrowserTab) -> Text? { tab.stored(:local, "teakettle-village") }
-
 test "Keep building asks before it replaces a village, unless nothing would be lost" {
   tab = open_save(three_games)
   tab.click("Festival")
-  before = saved(tab)
+  before = saved_text(tab)
   tab.click("Keep building")
   expect tab.is_visible(question)
   tab.click("Stay")
-  expect saved(tab) == before
+  expect saved_text(tab) == before
   for button in ["Keep building", "Replace it"] { tab.click(button) }
   expect tab.is_visible("Valley 12") and figures(tab) == ["116", "0"]
 
@@ -212,7 +203,7 @@ test "Keep building can't replace a village from another tab that this one hasn'
   var since = json.decode<Progress>(three_games)
   since.current.undo()
   since.switch_to(:festival)
-  tab.store(:local, "teakettle-village", json.encode(since), is_heard: false)
+  store_save(tab, json.encode(since), is_heard: false)
   tab.click("Replace it")
-  expect saved(tab) == json.encode(since) and tab.is_visible("Night 5 of 5")
+  expect saved_text(tab) == json.encode(since) and tab.is_visible("Night 5 of 5")
 }

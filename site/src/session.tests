@@ -1,5 +1,8 @@
 import test_tabs { BrowserTab, css, open_tab, wait }
-import ./helpers { open_quietly, open_festival, open_save, piece_at, place }
+import ./helpers {
+  figures, open_festival, open_quietly, open_save, piece_at, place, saved_text, set_aside,
+  store_save,
+}
 import ./rules/saves { three_games }
 
 with test_tabs
@@ -14,16 +17,14 @@ test "a village and its Undo outlast a reload, even one in the middle of a rippl
 }
 
 test "an earlier visit's save opens with each of its games as it was left" {
-  tab = open_quietly()
-  tab.store(:local, "teakettle-village", three_games)
-  tab.reload()
-  expect tab.is_visible("Valley 5") and tab.texts(css(".figures dd")) == ["133", "14"]
+  tab = open_save(three_games)
+  expect tab.is_visible("Valley 5") and figures(tab) == ["133", "14"]
   expect piece_at(tab, "C2") == "Tanuki as part house, part well and part lantern"
   expect tab.is_visible("Album 13/15")
   tab.click("Festival")
   expect tab.is_visible("Valley 12 · your best is 366")
   expect tab.texts(css(".moons li")) == ["9", "23", "47", "71", "116"]
-  expect tab.texts(css(".figures dd")) == ["116", "75", "0", "341"]
+  expect figures(tab) == ["116", "75", "0", "341"]
   tab.click("Tales")
   expect tab.is_visible("Uproar") and tab.texts(css(".chapters .won")) == ["1", "7"]
 }
@@ -58,9 +59,9 @@ test "two tabs that play at the same moment lose no tile, and can't share a plot
 test "a guest isn't seated again if another tab has seated it, and this one hasn't heard yet" {
   tab = open_festival()
   place(tab, "Guest", "B3")
-  seated = tab.stored(:local, "teakettle-village") else panic("it was saved")
+  seated = saved_text(tab) else panic("it was saved")
   tab.click("Undo")
-  tab.store(:local, "teakettle-village", seated, is_heard: false)
+  store_save(tab, seated, is_heard: false)
   place(tab, "Guest", "C3")
   expect (piece_at(tab, "B3"), piece_at(tab, "C3")) == ("Guest", "Meadow")
   expect tab.count(css(".toast")) == 0
@@ -87,9 +88,7 @@ test "the game goes on when it can't be saved" {
 }
 
 test "a damaged save starts again from the first tale" {
-  tab = open_festival()
-  tab.store(:local, "teakettle-village", `{"current":{"setup":{"tale":"lost"}}}`)
-  tab.reload()
+  tab = open_save(`{"current":{"setup":{"tale":"lost"}}}`)
   expect tab.is_visible("Tea for Two")
 }
 
@@ -101,8 +100,6 @@ const partly_sound = `{"current":{"setup":{"festival":3},"moves":[{"place":["tan
 fn warnings(tab: BrowserTab) -> List<Text> {
   tab.texts(css(".toast[data-kind=warning]")).map(text => text.replace(" ×", ""))
 }
-
-fn set_aside(tab: BrowserTab) -> Text? { tab.stored(:local, "teakettle-village.unread") }
 
 test "what can be read of a damaged save is kept, and the player is told until it's saved again" {
   tab = open_save(partly_sound)
@@ -132,7 +129,7 @@ test "if the open game can't be read, Tales is shown and the other games are sti
   tab = open_save(three_games.replace(`"sandbox":5`, `"sandbox":"five"`))
   expect tab.is_visible("Uproar") and tab.is_visible("Album 13/15") and warnings(tab) == [some_lost]
   tab.click("Festival")
-  expect tab.texts(css(".figures dd")) == ["116", "75", "0", "341"]
+  expect figures(tab) == ["116", "75", "0", "341"]
 }
 
 test "wins that are lost to a garbled name or a null aren't lost without a word" {
@@ -172,7 +169,7 @@ test "a sound save, or none, brings no message" {
   before_albums =
     `{"current":{"setup":{"tale":"tea"},"moves":[]},"shelf":[],"tales_won":[],"best_scores":[]}`
   for text in [three_games, before_albums] {
-    tab.store(:local, "teakettle-village", text)
+    store_save(tab, text)
     tab.reload()
     tab.click("Festival")
     expect tab.count(css(".toast")) == 0 and set_aside(tab) is none
@@ -182,7 +179,7 @@ test "a sound save, or none, brings no message" {
 test "a save that's damaged while two tabs are open is kept in both, and neither loses a tile" {
   first = open_festival()
   second = open_tab("/")
-  first.store(:local, "teakettle-village", partly_sound)
+  store_save(first, partly_sound)
   wait(1s)
   place(first, "Tanuki", "D3")
   place(second, "Tanuki", "D4")
@@ -200,19 +197,15 @@ test "a damaged save is played on when storage is full, and isn't lost" {
   place(tab, "Tanuki", "D3")
   place(tab, "Tanuki", "D4")
   expect ["C4", "D3", "D4"].all(name => piece_at(tab, name).starts_with("Tanuki"))
-  expect tab.stored(:local, "teakettle-village") == partly_sound
+  expect saved_text(tab) == partly_sound
 }
 
 test "a save with the last possible valley number opens, and leads back to the first" {
-  tab = open_quietly()
-  for mode in ["festival", "sandbox"] {
-    save = `{"current":{"setup":{"MODE":9223372036854775807}}}`.replace("MODE", mode)
-    tab.store(:local, "teakettle-village", save)
-    tab.reload()
-    expect tab.is_visible("Valley 9223372036854775807")
-    tab.click("Another valley")
-    expect tab.is_visible("Valley 1")
-  }
+  way = each("festival", "sandbox")
+  tab = open_save(`{"current":{"setup":{"MODE":9223372036854775807}}}`.replace("MODE", way))
+  expect tab.is_visible("Valley 9223372036854775807")
+  tab.click("Another valley")
+  expect tab.is_visible("Valley 1")
 }
 
 test "leaving a half-built village asks first" {
@@ -235,7 +228,7 @@ test "free building has every tile, and a night whenever it's called" {
   place(tab, "Tanuki", "C3")
   place(tab, "Shrine", "A3")
   wait(3s)
-  expect tab.count(css(".tile")) == 7 and tab.texts(css(".figures dd")) == ["12", "2"]
+  expect tab.count(css(".tile")) == 7 and figures(tab) == ["12", "2"]
   tab.click("Call the night")
   expect tab.count(css(".dancer")) == 2
   tab.click("Greet the morning")
@@ -244,5 +237,5 @@ test "free building has every tile, and a night whenever it's called" {
   // A shorter ripple leaves the record standing.
   place(tab, "Lantern", "B6")
   wait(3s)
-  expect tab.texts(css(".figures dd"))[1] == "2"
+  expect figures(tab)[1] == "2"
 }

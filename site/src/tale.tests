@@ -1,5 +1,5 @@
 import test_tabs { css, wait }
-import ./helpers { open_quietly, act_out, piece_at, plot }
+import ./helpers { act_out, open_quietly, piece_at, plot }
 import ./rules/tales { winning_moves }
 
 with test_tabs
