@@ -4,7 +4,7 @@ import ./helpers {
   act_out, before_last_tile, figures, open_festival, open_save, open_with_pleased_guest, piece_at,
   place,
 }
-import ./rules/game { Move }
+import ./rules/fox { fox_moves }
 import ./rules/progress { Progress }
 
 with test_tabs
@@ -127,13 +127,8 @@ test "a guest who's still waiting at dusk passes by, and the next day has only i
 test "copying the fox's moves ends in a tie with her, and then there's another valley" {
   set_time_limit(120s)
   tab = open_festival()
-  her_game = fox.play_out(valley.festival(1))
-  for i, turn in her_game.turns {
-    if i > 0 and i % 6 == 0 { act_out(tab, [Move.dawn]) }
-    act_out(tab, [Move.place(turn.tile, turn.spot)])
-  }
-
-  total = her_game.score()
+  act_out(tab, fox_moves(1))
+  total = fox.play_out(valley.festival(1)).score()
   expect tab.is_visible("You scored {total}, and the fox scored {total}.")
   expect tab.is_visible("The fisher is disappointed, with no Damp Cottage next door.")
   expect tab.is_visible("Valley 1 · your best is 460")

@@ -1,6 +1,6 @@
 import json
 import test_tabs { BrowserTab, css, open_blank_tab, open_tab, wait }
-import ./rules/fox
+import ./rules/fox { fox_moves }
 import ./rules/game { Move }
 import ./rules/grid
 import ./rules/play { Play }
@@ -58,11 +58,7 @@ pub fn open_valley_seven() -> BrowserTab { open_save(`{"current":{"setup":{"fest
 
 // A festival that has ended in a tie with the fox, with its last guest seated.
 pub fn open_as_the_fox_left(number: Int) -> BrowserTab {
-  var hers = Play { setup: :festival(number) }
-  while not hers.game().is_over() {
-    expect hers.make(fox.best_move(hers.game()) else Move.dawn) is not none
-  }
-
+  hers = Play { setup: :festival(number), moves: fox_moves(number) }
   open_save(json.encode(Progress { current: hers }))
 }
 

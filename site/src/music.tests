@@ -1,7 +1,7 @@
 import json
 import test_tabs { BrowserTab, open_blank_tab, open_tab, role, wait }
 import ./helpers { plot, store_save }
-import ./rules/fox
+import ./rules/fox { fox_moves }
 import ./rules/progress { Progress }
 
 test "the sound stays off once it's turned off" with test_tabs {
@@ -56,7 +56,11 @@ test "the dance is heard if calling the night is a visit's first move"
 fn open_before_a_dance() -> BrowserTab {
   var saved = Progress {}
   saved.start(:festival(1))
-  while fox.best_move(saved.current.game()) is some(move) { expect saved.make(move) }
+  for move in fox_moves(1) {
+    if move == :dawn { break }
+    expect saved.make(move)
+  }
+
   saved.switch_to(:sandbox)
   tab = open_blank_tab()
   store_save(tab, json.encode(saved))

@@ -2,6 +2,18 @@ import ./guests { Visit }
 import ./land { read_map }
 import ./valley
 
+// Every move that she makes in this valley's festival, including the dawns.
+pub fn fox_moves(number: Int) -> List<Move> {
+  var game = valley.festival(number), moves = List<Move>()
+  while not game.is_over() {
+    move = best_move(game) else Move.dawn
+    expect game.play(move)
+    moves.push(move)
+  }
+
+  moves
+}
+
 test "the fox picks the tile and the spot that bring the most joy" {
   // A well between the houses serves both, and a lantern serves nobody.
   game = Game(read_map(" . H . H ."), :carts([[Tile.building(:lantern), Tile.building(:well)]]))

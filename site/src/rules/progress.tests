@@ -1,4 +1,4 @@
-import ./fox
+import ./fox { fox_moves }
 import ./land { Tile }
 
 const tea_for_two = Move.place(Tile.tanuki, 27)
@@ -26,11 +26,8 @@ test "a tale counts once however often it's won, and not at all if it's lost" {
 
 fn finish_festival(edit progress: Progress) -> Int {
   progress.start(:festival(2))
-  loop {
-    game = progress.current.game()
-    if game.is_over() { return game.score() }
-    expect progress.make(fox.best_move(game) else Move.dawn)
-  }
+  for move in fox_moves(2) { expect progress.make(move) }
+  progress.current.game().score()
 }
 
 test "a finished festival sets its valley's best score, unless there's a better one" {

@@ -2,7 +2,7 @@
 import json
 import random
 import ./forms { Form }
-import ./fox
+import ./fox { fox_moves }
 import ./game { Game, Move }
 import ./guests { Visit }
 import ./land { Tile, read_map }
@@ -235,15 +235,8 @@ test "a festival whose guests all pass by is the one that it would be without th
 
 // A random game seldom pleases a guest, and she often does.
 test "the fox's festivals agree with the slow model" {
-  start = valley.festival(each(1..16))
-  var game = copy start, moves = List<Move>()
-  while not game.is_over() {
-    move = fox.best_move(game) else Move.dawn
-    expect game.play(move)
-    moves.push(move)
-  }
-
-  compare_game(start, moves)
+  number = each(1..16)
+  compare_game(valley.festival(number), fox_moves(number))
 }
 
 test "a valley that's built on until it's full agrees with the slow model" (
