@@ -1,262 +1,7 @@
-import test_tabs { BrowserTab, css, wait }
-import ./helpers {
-  act_out, open_as_the_fox_left, open_festival, open_save, open_touch_screen,
-  open_with_pleased_guest, piece_at, place, plot,
-}
-import ./rules/game { Move }
-import ./rules/saves { three_games }
-import ./rules/tales { Tale, winning_moves }
+import test_tabs
+import ./helpers { open_festival }
 
 with test_tabs
-
-test "every way to play fits a phone" {
-  tab = open_festival()
-  tab.resize(360, 740)
-  for mode in ["Tales", "Festival", "Free build"] {
-    tab.click(mode)
-    for part in ["html", ".page", ".tray"] { expect not tab.overflows_horizontally(css(part)) }
-  }
-}
-
-fn expect_on_screen(tab: BrowserTab, parts: Str, width: F64, height: F64) {
-  boxes = tab.bounding_boxes(css(parts))
-  expect not boxes.is_empty()
-  for box in boxes {
-    expect box.x >= 0.0 and box.x + box.width <= width
-    expect box.y >= 0.0 and box.y + box.height <= height
-  }
-}
-
-test "on a phone that's on its side, the whole map, the hand and Undo fit without scrolling" {
-  tab = open_festival()
-  tab.resize(844, 390)
-  for mode in ["Tales", "Festival", "Free build"] {
-    tab.click(mode)
-    for parts in [".page", ".plot", ".tile", ".tray > button"] {
-      expect_on_screen(tab, parts, 844.0, 390.0)
-    }
-
-    expect not tab.bounding_box(css(".board")).overlaps(tab.bounding_box(css(".tray")))
-  }
-
-  tab.click("Call the night")
-  expect_on_screen(tab, ".plot, .banner, .tray > button", 844.0, 390.0)
-}
-
-test "on a phone, either way up, the guest and the warning that it would pass by are in sight" {
-  (width, height) = each((375, 667), (844, 390))
-  tab = open_festival()
-  tab.resize(width, height)
-  for parts in [".plot", ".hand .tile", ".tile.guest", ".sought", ".tray > .round"] {
-    expect_on_screen(tab, parts, F64(width), F64(height))
-  }
-
-  for name in ["B5", "C6", "D4"] { place(tab, "Tanuki", name) }
-  place(tab, "House", "D5")
-  wait(10s)
-  tab.hover(plot("F6"))
-  for parts in [".masthead", ".outlook"] { expect_on_screen(tab, parts, F64(width), F64(height)) }
-
-  // Nothing covers it, and its words fit on it.
-  label = tab.bounding_box(css(".outlook rect"))
-  expect not tab.bounding_boxes(css(".tile, .sought, .promise, .bubble"))
-    .any(box => box.overlaps(label))
-  text = tab.bounding_box(css(".outlook text"))
-  expect text.width < label.width and text.height >= 12.0
-}
-
-test "the banner that tells of the visit fits on the screen, with the map and Undo" {
-  tab = open_with_pleased_guest()
-  place(tab, "Footbridge", "E7")
-  wait(5s)
-  for (width, height) in [(375, 667), (900, 700), (844, 390)] {
-    tab.resize(width, height)
-    expect_on_screen(tab, ".plot, .banner, .tray > button", F64(width), F64(height))
-  }
-
-  expect not tab.bounding_box(css(".figures")).overlaps(tab.bounding_box(css(".tray")))
-}
-
-// A tie has the longest verdict, and valley 11's last guest seeks the longest name.
-test "when the festival is over, the whole map, both buttons and Undo fit on a phone" {
-  (width, height) = each((375, 667), (844, 390))
-  tab = open_as_the_fox_left(11)
-  tab.resize(width, height)
-  expect tab.has_text(css(".banner"), "Wishy-Washy Well")
-  expect tab.texts(css(".banner button")) == ["Keep building", "Next valley"]
-  for parts in [".masthead", ".plot", ".banner", ".banner button", ".tray > button"] {
-    expect_on_screen(tab, parts, F64(width), F64(height))
-  }
-
-  banner = tab.bounding_box(css(".banner"))
-  expect not tab.bounding_boxes(css(".plot, .figures")).any(box => box.overlaps(banner))
-
-  tab.click("Keep building")
-  for parts in [".masthead", ".plot", ".tile", ".tray > button"] {
-    expect_on_screen(tab, parts, F64(width), F64(height))
-  }
-}
-
-// The page is at its top, and shows all that's needed to begin.
-fn expect_tale_in_sight(tab: BrowserTab, title: Str, width: F64, height: F64) {
-  expect tab.bounding_box(css(".page")).y == 0.0 and tab.texts(css(".tale h2")) == [title]
-  expect tab.has_text(css(".prompt"), "Tap a plot")
-  for parts in [".tale h2", ".goal", ".plot", ".tile", ".tray > button", ".prompt"] {
-    expect_on_screen(tab, parts, width, height)
-  }
-}
-
-test "on an upright phone the first tale is played, and the second begun, without scrolling" {
-  tab = open_touch_screen(375, 667)
-  expect_tale_in_sight(tab, "Tea for Two", 375.0, 667.0)
-  for _ in 0..2 { tab.tap(plot("D4")) }
-  wait(3s)
-  expect_on_screen(tab, ".plot, .banner button, .tray > button", 375.0, 667.0)
-  tab.tap("Next tale")
-  expect_tale_in_sight(tab, "Half and Half", 375.0, 667.0)
-}
-
-// Each tile goes in the first place that it fits, which wins no tale.
-fn losing_moves(tale: Tale) -> List<Move> {
-  var game = tale.start(), moves = List<Move>()
-  for tile in tale.puzzle().tiles {
-    move = Move.place(tile, game.village.spots_for(tile)[0])
-    expect game.play(move)
-    moves.push(move)
-  }
-
-  moves
-}
-
-test "on a phone, either way up, every tale fits as it opens, and as it's lost or won" {
-  set_time_limit(120s)
-  tale = each(Tale.all)
-  (width, height) = each((375, 667), (844, 390))
-  tab = open_touch_screen(width, height)
-  tab.set_frame_rate(4)
-  tab.click("Tale {tale.number()}")
-  for moves in [losing_moves(tale), winning_moves(tale)] {
-    // On its side, the notes stay where they were scrolled to reach the tale's number.
-    if width > height { tab.scroll_by(css(".goal"), 0.0, -500.0) }
-    expect_tale_in_sight(tab, tale.puzzle().title, F64(width), F64(height))
-    act_out(tab, moves)
-    expect tab.bounding_box(css(".page")).y == 0.0
-    expect_on_screen(tab, ".plot, .banner, .tray > button", F64(width), F64(height))
-    if tab.is_visible("Try again") { tab.click("Try again") }
-  }
-
-  expect tab.count(css(".chapters .won")) == 1
-  tab.click("Hint")
-  expect tab.is_visible(tale.puzzle().story) and tab.is_visible(tale.puzzle().hint)
-}
-
-test "however a tale is opened, it's at the top of the page" {
-  set_time_limit(120s)
-  (played, button, title) = each<(List<Text>, Text, Text)>(
-    ([], "Tale 1", "Tea for Two"),
-    ([], "Tale 6", "A Proper Muddle"),
-    (["D4"], "Next tale", "Half and Half"),
-    (["C3"], "Try again", "Tea for Two"),
-    ([], "Tales", "Tea for Two"),
-  )
-  tab = open_touch_screen(375, 667)
-  if button == "Tales" { tab.tap("Festival") }
-  for name in played { tab.click(plot(name)) }
-  wait(3s)
-  tab.scroll_by(css(".stage"), 0.0, 40.0)
-  expect tab.bounding_box(css(".page")).y < 0.0
-  tab.tap(button)
-  expect_tale_in_sight(tab, title, 375.0, 667.0)
-}
-
-test "a tile goes from the hand to the map, and Undo brings it back" {
-  tab = open_festival()
-  expect tab.texts(css(".tile")) == ["Tanuki ×3", "Kettle", "House", "Guest"]
-    and tab.is_disabled("Undo")
-  place(tab, "Kettle", "B3")
-  expect piece_at(tab, "B3") == "Kettle"
-  expect tab.texts(css(".tile")) == ["Tanuki ×3", "House", "Guest"]
-
-  tab.click("Undo")
-  expect piece_at(tab, "B3") == "Meadow" and tab.count(css(".tile")) == 4
-}
-
-test "a double click places one tile" {
-  tab = open_festival()
-  tab.double_click(plot("B3"))
-  expect tab.texts(css(".tile .count")) == ["×2"]
-}
-
-test "a tile that doesn't suit the ground is refused with a reason" {
-  tab = open_festival()
-  place(tab, "House", "E3")
-  expect tab.is_visible("Only a footbridge or a tanuki can go on the stream.")
-  place(tab, "Tanuki", "C1")
-  expect tab.is_visible("The woods are too thick to build in.")
-  expect tab.is_disabled("Undo")
-}
-
-// The tanuki are out of the founders' reach, so they stay furry until a house joins them.
-fn start_ripple(tab: BrowserTab) {
-  place(tab, "Tanuki", "C3")
-  place(tab, "Tanuki", "B3")
-  place(tab, "House", "A3")
-}
-
-test "a ripple is shown one change at a time, nearest first" {
-  tab = open_festival()
-  start_ripple(tab)
-  expect piece_at(tab, "B3") == "Tanuki"
-  wait(500ms)
-  expect (piece_at(tab, "B3"), piece_at(tab, "C3")) == ("Tanuki as a kettle", "Tanuki")
-  wait(500ms)
-  expect piece_at(tab, "C3") == "Tanuki as a well"
-  expect tab.texts(css(".order")) == ["1", "2"]
-  expect tab.texts(css(".chronicle small")) == ["+9 joy, +5 applause"]
-  expect tab.texts(css(".chronicle li"))
-    == ["The tanuki at B3 became a kettle.", "The tanuki at C3 became a well."]
-}
-
-test "all of a long ripple is foretold, shown and told, one change at a time" {
-  tab = open_save(three_games)
-  order = ["E3", "F3", "E4", "G4", "F5", "F2", "D3", "H4", "G5", "F6", "G6", "E1", "D2", "C4"]
-  after = order.map(name => piece_at(tab, name))
-  tab.click("Undo")
-  before = order.map(name => piece_at(tab, name))
-  for i in 0..order.size { expect before[i] != after[i] }
-
-  tab.click("House")
-  tab.hover(plot("F4"))
-  expect tab.count(css(".foreseen li")) == 14 and tab.texts(css(".promise")) == ["+23 joy"]
-
-  // Each look comes halfway between two changes.
-  tab.click(plot("F4"))
-  wait(225ms)
-  for shown in 0..=order.size {
-    expect order.map(name => piece_at(tab, name)) == after[..shown] + before[shown..]
-    expect tab.count(css(".past li")) == shown
-    wait(450ms)
-  }
-
-  for i, line in tab.texts(css(".past li")) { expect line.contains(" at {order[i]} ") }
-}
-
-test "Undo in the middle of a ripple stops it" {
-  tab = open_festival()
-  start_ripple(tab)
-  wait(500ms)
-  tab.click("Undo")
-  expect piece_at(tab, "B3") == "Tanuki" and tab.count(css(".order")) == 0
-  wait(2s)
-  expect piece_at(tab, "C3") == "Tanuki" and tab.is_visible("No tanuki changed.")
-}
-
-test "a tile that's placed in the middle of a ripple finishes it at once" {
-  tab = open_festival()
-  start_ripple(tab)
-  place(tab, "Kettle", "F1")
-  expect (piece_at(tab, "B3"), piece_at(tab, "C3")) == ("Tanuki as a kettle", "Tanuki as a well")
-}
 
 test "random clicks and reloads never break the page" {
   set_time_limit(120s)

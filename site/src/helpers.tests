@@ -71,6 +71,12 @@ pub fn piece_at(tab: BrowserTab, name: Str) -> Text {
   label[4..]
 }
 
+// Places a tile, and waits for its ripple to end.
+pub fn build(tab: BrowserTab, tile: Str, name: Str) {
+  place(tab, tile, name)
+  wait(10s)
+}
+
 // The panel's numbers, which at the festival are the joy, the applause, the gifts and the score.
 pub fn figures(tab: BrowserTab) -> List<Text> { tab.texts(css(".figures dd")) }
 

@@ -1,13 +1,35 @@
 import json
 import test_tabs { BrowserTab, css, open_tab, wait }
 import ./helpers {
-  before_last_tile, choose, expect_finished_festival, open_festival, open_quietly, piece_at, place,
-  play_to_last_tile, plot, saved_text, store_save,
+  before_last_tile, build, choose, expect_finished_festival, figures, open_festival, open_quietly,
+  open_save, piece_at, place, play_to_last_tile, plot, saved_text, store_save,
 }
 import ./rules/play { Play }
 import ./rules/progress { Mode, Progress }
+import ./rules/saves { three_games }
 
 with test_tabs
+
+test "leaving a half-built village asks first" {
+  tab = open_festival()
+  place(tab, "Kettle", "B3")
+  tab.click("Another valley")
+  tab.click("Stay")
+  expect piece_at(tab, "B3") == "Kettle"
+  tab.click("Start over")
+  tab.click("Leave it")
+  expect piece_at(tab, "B3") == "Meadow" and tab.is_visible("Valley 1")
+  tab.click("Another valley")
+  expect tab.is_visible("Valley 2")
+}
+
+test "a save with the last possible valley number opens, and leads back to the first" {
+  way = each("festival", "sandbox")
+  tab = open_save(`{"current":{"setup":{"MODE":9223372036854775807}}}`.replace("MODE", way))
+  expect tab.is_visible("Valley 9223372036854775807")
+  tab.click("Another valley")
+  expect tab.is_visible("Valley 1")
+}
 
 test "a question that was left open can't give up a village that was built since in another tab" {
   first = open_festival()
@@ -84,11 +106,11 @@ test "a yes only ever gives up the village that was asked about, while it's the 
   }
 }
 
-const question = "Leave this village?"
+const leave_question = "Leave this village?"
 
 fn expect_next_valley(tab: BrowserTab) {
   expect tab.is_visible("Valley 13") and tab.is_visible("Day 1 of 5")
-  expect not tab.is_visible(question)
+  expect not tab.is_visible(leave_question)
 }
 
 test "more presses of Enter and Space, after the last tile, cost neither village" {
@@ -131,7 +153,7 @@ test "leaving asks during the last ripple, and doesn't once night has fallen" {
   place(tab, "Lantern", "G6")
   button = each("Another valley", "Start over", "Choose a valley")
   if button == "Choose a valley" { choose(tab, "5") } else { tab.click(button) }
-  expect tab.is_visible(question)
+  expect tab.is_visible(leave_question)
   tab.click("Stay")
   expect tab.is_visible("Day 5 of 5")
   wait(5s)
@@ -180,7 +202,7 @@ test "at every moment, a festival is given up without a question only if it's sh
     wait(500ms * half_seconds)
     is_over = tab.is_visible("Night 5 of 5")
     if button == "Choose a valley" { choose(tab, "5") } else { tab.click(button) }
-    expect tab.is_visible(question) == not is_over
+    expect tab.is_visible(leave_question) == not is_over
     answers.push(is_over)
     tab.click(if is_over { "Festival" } else { "Leave it" })
     expect tab.is_visible("Day 1 of 5")
@@ -197,4 +219,61 @@ test "no button gives up a festival that another tab has reopened, unknown to th
   store_save(tab, json.encode(before_last_tile()), is_heard: false)
   tab.click(each("Another valley", "Start over", "Keep building", "Next valley"))
   expect saved_games(tab).has(before_last_tile().current)
+}
+
+const replace_question = "Replace your village in Free build?"
+
+test "Keep building asks before it replaces a village, unless nothing would be lost" {
+  tab = open_save(three_games)
+  tab.click("Festival")
+  before = saved_text(tab)
+  tab.click("Keep building")
+  expect tab.is_visible(replace_question)
+  tab.click("Stay")
+  expect saved_text(tab) == before
+  for button in ["Keep building", "Replace it"] { tab.click(button) }
+  expect tab.is_visible("Valley 12") and figures(tab) == ["116", "0"]
+
+  for button in ["Festival", "Keep building"] { tab.click(button) }
+  expect not tab.is_visible(replace_question) and figures(tab) == ["116", "0"]
+
+  // Now something has been built on it.
+  build(tab, "Lantern", "E2")
+  for button in ["Festival", "Keep building", "Replace it"] { tab.click(button) }
+  expect figures(tab) == ["116", "0"]
+
+  // Now the festival has another ending, so Free build has the only copy of the first.
+  for button in ["Festival", "Undo"] { tab.click(button) }
+  build(tab, "Lantern", "E2")
+  for button in ["Keep building", "Stay", "Free build"] { tab.click(button) }
+  expect (piece_at(tab, "G6"), piece_at(tab, "E2")) == ("Lantern", "Meadow")
+
+  for button in ["Another valley", "Leave it", "Festival", "Keep building"] { tab.click(button) }
+  expect (piece_at(tab, "G6"), piece_at(tab, "E2")) == ("Meadow", "Lantern")
+}
+
+test "the question is withdrawn if another tab changes either village" {
+  first = open_save(three_games)
+  first.click("Festival")
+  first.click("Keep building")
+  second = open_tab("/")
+  expect first.is_visible(replace_question)
+  for button in each<List<Text>>(["Undo"], ["Free build", "Undo", "Festival"]) {
+    second.click(button)
+  }
+
+  wait(1s)
+  expect not first.is_visible(replace_question)
+}
+
+test "Keep building can't replace a village from another tab that this one hasn't heard of yet" {
+  tab = open_save(three_games)
+  tab.click("Festival")
+  tab.click("Keep building")
+  var since = json.decode<Progress>(three_games)
+  since.current.undo()
+  since.switch_to(:festival)
+  store_save(tab, json.encode(since), is_heard: false)
+  tab.click("Replace it")
+  expect saved_text(tab) == json.encode(since) and tab.is_visible("Night 5 of 5")
 }

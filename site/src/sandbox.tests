@@ -1,14 +1,31 @@
-import json
-import test_tabs { BrowserTab, css, open_tab, wait }
+import test_tabs { BrowserTab, css, wait }
 import ./helpers {
-  choose, expect_finished_festival, figures, open_as_the_fox_left, open_quietly, open_save,
-  piece_at, place, play_to_last_tile, saved_text, store_save,
+  build, choose, expect_finished_festival, figures, open_as_the_fox_left, open_quietly, open_save,
+  piece_at, place, play_to_last_tile,
 }
 import ./rules/grid
-import ./rules/progress { Progress }
-import ./rules/saves { carried_village, three_games }
+import ./rules/saves { carried_village }
 
 with test_tabs
+
+test "free building has every tile, and a night whenever it's called" {
+  tab = open_quietly()
+  tab.click("Free build")
+  place(tab, "Tanuki", "B3")
+  place(tab, "Tanuki", "C3")
+  place(tab, "Shrine", "A3")
+  wait(3s)
+  expect tab.count(css(".tile")) == 7 and figures(tab) == ["12", "2"]
+  tab.click("Call the night")
+  expect tab.count(css(".dancer")) == 2
+  tab.click("Greet the morning")
+  expect piece_at(tab, "C3") == "Tanuki as a kettle"
+
+  // A shorter ripple leaves the record standing.
+  place(tab, "Lantern", "B6")
+  wait(3s)
+  expect figures(tab)[1] == "2"
+}
 
 fn is_from_festival(tab: BrowserTab) -> Bool { tab.has_text(css(".story"), "festival") }
 
@@ -46,11 +63,6 @@ fn plots(tab: BrowserTab) -> List<Text> {
     .map(spot => css("#plot-{spot}"))
     .filter(target => tab.count(target) > 0)
     .map(target => tab.attribute(target, "aria-label") else panic("a plot has a label"))
-}
-
-fn build(tab: BrowserTab, tile: Str, name: Str) {
-  place(tab, tile, name)
-  wait(10s)
 }
 
 // Returns the plots as they were at dusk.
@@ -149,61 +161,4 @@ test "the last night's guest stays at the festival, and its plot is free to buil
   expect piece_at(tab, seat[..2]) == "Well"
   tab.click("Festival")
   expect plots(tab).has(seat)
-}
-
-const question = "Replace your village in Free build?"
-
-test "Keep building asks before it replaces a village, unless nothing would be lost" {
-  tab = open_save(three_games)
-  tab.click("Festival")
-  before = saved_text(tab)
-  tab.click("Keep building")
-  expect tab.is_visible(question)
-  tab.click("Stay")
-  expect saved_text(tab) == before
-  for button in ["Keep building", "Replace it"] { tab.click(button) }
-  expect tab.is_visible("Valley 12") and figures(tab) == ["116", "0"]
-
-  for button in ["Festival", "Keep building"] { tab.click(button) }
-  expect not tab.is_visible(question) and figures(tab) == ["116", "0"]
-
-  // Now something has been built on it.
-  build(tab, "Lantern", "E2")
-  for button in ["Festival", "Keep building", "Replace it"] { tab.click(button) }
-  expect figures(tab) == ["116", "0"]
-
-  // Now the festival has another ending, so Free build has the only copy of the first.
-  for button in ["Festival", "Undo"] { tab.click(button) }
-  build(tab, "Lantern", "E2")
-  for button in ["Keep building", "Stay", "Free build"] { tab.click(button) }
-  expect (piece_at(tab, "G6"), piece_at(tab, "E2")) == ("Lantern", "Meadow")
-
-  for button in ["Another valley", "Leave it", "Festival", "Keep building"] { tab.click(button) }
-  expect (piece_at(tab, "G6"), piece_at(tab, "E2")) == ("Meadow", "Lantern")
-}
-
-test "the question is withdrawn if another tab changes either village" {
-  first = open_save(three_games)
-  first.click("Festival")
-  first.click("Keep building")
-  second = open_tab("/")
-  expect first.is_visible(question)
-  for button in each<List<Text>>(["Undo"], ["Free build", "Undo", "Festival"]) {
-    second.click(button)
-  }
-
-  wait(1s)
-  expect not first.is_visible(question)
-}
-
-test "Keep building can't replace a village from another tab that this one hasn't heard of yet" {
-  tab = open_save(three_games)
-  tab.click("Festival")
-  tab.click("Keep building")
-  var since = json.decode<Progress>(three_games)
-  since.current.undo()
-  since.switch_to(:festival)
-  store_save(tab, json.encode(since), is_heard: false)
-  tab.click("Replace it")
-  expect saved_text(tab) == json.encode(since) and tab.is_visible("Night 5 of 5")
 }

@@ -1,11 +1,12 @@
-// Compares whole turns with a slow model, which shares no geometry, needs or voting with the rules.
+// Compares turns and whole games with a slow model, which shares no geometry, needs or voting with
+// the rules.
 import json
 import random
-import ./forms { Form }
+import ./forms { Form, Shape }
 import ./fox { fox_moves }
 import ./game { Game, Move }
 import ./guests { Visit }
-import ./land { Tile, read_map }
+import ./land { Land, Tile, read_map }
 import ./needs { total_joy }
 import ./play { Setup }
 import ./progress { Progress }
