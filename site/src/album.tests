@@ -1,5 +1,5 @@
-import test_tabs { css }
-import ./helpers { open_quietly, open_save, plot }
+import test_tabs { css, wait }
+import ./helpers { build, figures, open_free_build, open_quietly, open_save, place, plot }
 
 with test_tabs
 
@@ -20,6 +20,25 @@ test "a hybrid goes in the album the first time that it's made, and stays after 
   tab.click("Album")
   expect tab.texts(css(".found b")) == ["Kettlebridge"]
   expect tab.is_visible("You've made 1 of the 15 ways to be stuck halfway.")
+}
+
+test "two hybrids from one ripple are announced in one message" {
+  tab = open_free_build()
+  for (tile, name) in [("Shrine", "E4"), ("Tanuki", "C3"), ("Tanuki", "D3")] {
+    build(tab, tile, name)
+  }
+
+  expect tab.is_visible("Album 0/15")
+  place(tab, "Tanuki", "D4")
+  expect tab.count(css(".toast")) == 1
+    and tab.is_visible("New in your album: the Foglamp and the Kettlebridge!")
+  wait(3s)
+  expect tab.texts(css(".past li")) == [
+    "The tanuki at D4 became a house.",
+    "The lantern at C3 got stuck as half kettle and half lantern.",
+    "The footbridge at D3 got stuck as half kettle and half footbridge.",
+  ]
+  expect tab.is_visible("Album 2/15") and figures(tab) == ["8", "3"]
 }
 
 test "a hybrid that a save lists twice counts once" {

@@ -1,6 +1,6 @@
 import json
 import test_tabs { BrowserTab, css, wait }
-import ./helpers { act_out, open_quietly, open_save, place, plot }
+import ./helpers { act_out, open_free_build, open_quietly, open_save, place, plot }
 import ./rules/land { Plot }
 import ./rules/progress { Progress }
 import ./rules/saves { three_games }
@@ -40,8 +40,7 @@ test "a three-way tie is drawn in three parts" {
 }
 
 test "a five-way tie is foretold and drawn in five parts, with its tail" {
-  tab = open_quietly()
-  tab.click("Free build")
+  tab = open_free_build()
   for (tile, name) in [
     ("House", "D2"), ("House", "D3"), ("Tanuki", "E1"), ("Kettle", "D1"), ("Tanuki", "E2"),
     ("Shrine", "D4"), ("Kettle", "C2"), ("Tanuki", "C3"),

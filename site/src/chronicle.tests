@@ -1,5 +1,5 @@
 import test_tabs { BrowserTab, css, wait }
-import ./helpers { figures, open_festival, open_quietly, place, plot }
+import ./helpers { figures, open_festival, open_free_build, place, plot }
 
 with test_tabs
 
@@ -51,8 +51,7 @@ test "changes that would have happened anyway are marked, and are neither promis
 }
 
 test "free build has no applause, so it marks nothing" {
-  tab = open_quietly()
-  tab.click("Free build")
+  tab = open_free_build()
 
   // This is the festival's knot, with the founders that it needs.
   for (tile, name) in [

@@ -1,8 +1,8 @@
 import json
 import test_tabs { BrowserTab, css, wait }
 import ./helpers {
-  figures, open_festival, open_quietly, open_save, open_valley_seven, open_with_pleased_guest,
-  piece_at, place, play_to_last_tile, plot,
+  figures, open_festival, open_free_build, open_quietly, open_save, open_valley_seven,
+  open_with_pleased_guest, piece_at, place, play_to_last_tile, plot,
 }
 import ./rules/grid
 import ./rules/land { Tile }
@@ -122,8 +122,7 @@ test "nothing is foretold until the last ripple has been shown" {
 }
 
 test "the joy label covers no bubble, however many are around it" {
-  tab = open_quietly()
-  tab.click("Free build")
+  tab = open_free_build()
   for name in ["B3", "C3", "B4", "D4", "B5", "C5"] { place(tab, "House", name) }
   for (width, height) in [(1280, 800), (375, 667), (844, 390)] {
     tab.resize(width, height)

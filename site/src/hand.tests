@@ -1,5 +1,5 @@
-import test_tabs { css, wait }
-import ./helpers { open_festival, open_valley_seven, piece_at, place }
+import test_tabs { BrowserTab, css, wait }
+import ./helpers { build, open_festival, open_free_build, open_valley_seven, piece_at, place, plot }
 
 with test_tabs
 
@@ -31,10 +31,31 @@ test "the guest is refused anywhere but on an empty meadow" {
   expect tab.count(css(".board .traveler")) == 0 and tab.count(css(".tile .traveler")) == 1
 }
 
+fn held(tab: BrowserTab) -> List<Text> { tab.texts(css(".tile[aria-pressed=true]")) }
+
 test "a guest only waits at the festival" {
   tab = open_festival()
   tab.click("Guest")
   tab.click(each("Tales", "Free build"))
-  expect tab.count(css(".traveler")) == 0
-    and tab.texts(css(".tile[aria-pressed=true]")) == ["Tanuki"]
+  expect tab.count(css(".traveler")) == 0 and held(tab) == ["Tanuki"]
+}
+
+test "the tile that was chosen stays in hand until another game is opened" {
+  tab = open_free_build()
+  build(tab, "Well", "B3")
+  expect held(tab) == ["Well"]
+  tab.click("Undo")
+  expect held(tab) == ["Well"]
+  for button in ["Call the night", "Greet the morning"] { tab.click(button) }
+  expect held(tab) == ["Well"]
+  tab.click(plot("B3"))
+  for button in ["Start over", "Stay"] { tab.click(button) }
+  expect held(tab) == ["Well"]
+
+  for button in ["Start over", "Leave it"] { tab.click(button) }
+  expect held(tab) == ["Tanuki"]
+  for button in ["Well", "Another valley"] { tab.click(button) }
+  expect held(tab) == ["Tanuki"]
+  for button in ["Well", "Festival", "Free build"] { tab.click(button) }
+  expect held(tab) == ["Tanuki"]
 }

@@ -53,6 +53,12 @@ pub fn open_festival() -> BrowserTab {
   tab
 }
 
+pub fn open_free_build() -> BrowserTab {
+  tab = open_quietly()
+  tab.click("Free build")
+  tab
+}
+
 // Its first guest seeks the Kettlebridge.
 pub fn open_valley_seven() -> BrowserTab { open_save(`{"current":{"setup":{"festival":7}}}`) }
 

@@ -1,5 +1,5 @@
 import test_tabs { BrowserTab, css, wait }
-import ./helpers { open_festival, place, plot }
+import ./helpers { build, open_festival, open_free_build, place, plot }
 
 with test_tabs
 
@@ -13,6 +13,18 @@ test "a bubble shows each piece's first unmet need" {
     and shows_wish(tab, "G6 kettle")
   place(tab, "Kettle", "B6")
   expect shows_wish(tab, "B7 well") and shows_wish(tab, "B6 well")
+}
+
+test "pointing at a building shows its joy, and its needs in order, or else what it gives" {
+  tab = open_free_build()
+  build(tab, "Well", "B3")
+  build(tab, "House", "C3")
+  tab.hover(plot("B3"))
+  expect tab.texts(css(".inspector :is(h3 small, p)"))
+    == ["B3, 0 joy", "It gives water, and needs nothing."]
+  tab.hover(plot("C3"))
+  expect tab.texts(css(".inspector h3 small")) == ["C3, 3 joy"]
+  expect tab.texts(css(".needs li")) == ["Wants a kettle", "Has a well +3", "Wants a shrine"]
 }
 
 test "pointing at a hybrid shows who asked for what, and its neighbors are only half served" {

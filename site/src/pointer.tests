@@ -1,5 +1,5 @@
 import test_tabs { BrowserTab, css }
-import ./helpers { open_festival, open_quietly, open_touch_screen, piece_at, plot }
+import ./helpers { open_festival, open_free_build, open_touch_screen, piece_at, plot }
 
 with test_tabs
 
@@ -70,8 +70,7 @@ fn told(tab: BrowserTab, note: Str) -> Text? {
 test "however mouse, keys and finger are mixed, a key places only the tile that's foretold" {
   set_time_limit(120s)
   key = each("enter", "space")
-  tab = open_quietly()
-  tab.click("Free build")
+  tab = open_free_build()
   for first in Gesture.all {
     for second in Gesture.all {
       // Two taps on one plot would place the tile themselves.

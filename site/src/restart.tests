@@ -1,8 +1,9 @@
 import json
 import test_tabs { BrowserTab, css, open_tab, wait }
 import ./helpers {
-  before_last_tile, build, choose, expect_finished_festival, figures, open_festival, open_quietly,
-  open_save, piece_at, place, play_to_last_tile, plot, saved_text, store_save,
+  before_last_tile, build, choose, expect_finished_festival, figures, open_festival,
+  open_free_build, open_quietly, open_save, piece_at, place, play_to_last_tile, plot, saved_text,
+  store_save,
 }
 import ./rules/play { Play }
 import ./rules/progress { Mode, Progress }
@@ -114,8 +115,7 @@ fn expect_next_valley(tab: BrowserTab) {
 }
 
 test "more presses of Enter and Space, after the last tile, cost neither village" {
-  tab = open_quietly()
-  tab.click("Free build")
+  tab = open_free_build()
   place(tab, "House", "B3")
   play_to_last_tile(tab)
   tab.press_in(plot("G6"), "enter")
@@ -276,4 +276,27 @@ test "Keep building can't replace a village from another tab that this one hasn'
   store_save(tab, json.encode(since), is_heard: false)
   tab.click("Replace it")
   expect saved_text(tab) == json.encode(since) and tab.is_visible("Night 5 of 5")
+}
+
+test "a change to the village in Free build withdraws only the question that's about it" {
+  (buttons, question, is_withdrawn) = each<(List<Text>, Text, Bool)>(
+    (["Undo", "Start over"], leave_question, false),
+    (["Keep building"], replace_question, true),
+  )
+  tab = open_save(three_games)
+  tab.click("Festival")
+  for button in buttons { tab.click(button) }
+  expect tab.is_visible(question)
+  var since = json.decode<Progress>(saved_text(tab) else panic("a game has been saved"))
+  since.switch_to(:sandbox)
+  since.current.undo()
+  since.switch_to(:festival)
+  save_from_another_tab(tab, since)
+  expect tab.is_visible(question) == not is_withdrawn
+}
+
+test "after Stay, the focus goes back to Keep building" {
+  tab = open_save(three_games)
+  for button in ["Festival", "Keep building", "Stay"] { tab.click(button) }
+  expect tab.is_focused("Keep building")
 }

@@ -1,7 +1,7 @@
 import test_tabs { BrowserTab, css, wait }
 import ./helpers {
-  build, choose, expect_finished_festival, figures, open_as_the_fox_left, open_quietly, open_save,
-  piece_at, place, play_to_last_tile,
+  build, choose, expect_finished_festival, figures, open_as_the_fox_left, open_free_build,
+  open_quietly, open_save, piece_at, place, play_to_last_tile,
 }
 import ./rules/grid
 import ./rules/saves { carried_village }
@@ -9,8 +9,7 @@ import ./rules/saves { carried_village }
 with test_tabs
 
 test "free building has every tile, and a night whenever it's called" {
-  tab = open_quietly()
-  tab.click("Free build")
+  tab = open_free_build()
   place(tab, "Tanuki", "B3")
   place(tab, "Tanuki", "C3")
   place(tab, "Shrine", "A3")
@@ -25,6 +24,16 @@ test "free building has every tile, and a night whenever it's called" {
   place(tab, "Lantern", "B6")
   wait(3s)
   expect figures(tab)[1] == "2"
+}
+
+test "the night's banner counts no dancer, or one, and a night alone leaves nothing to undo" {
+  tab = open_free_build()
+  tab.click("Call the night")
+  expect tab.is_visible("The village sleeps, with no tanuki to dance.") and tab.is_disabled("Undo")
+  tab.click("Greet the morning")
+  build(tab, "Tanuki", "B3")
+  tab.click("Call the night")
+  expect tab.is_visible("The disguise drops, and one tanuki drums on its belly.")
 }
 
 fn is_from_festival(tab: BrowserTab) -> Bool { tab.has_text(css(".story"), "festival") }

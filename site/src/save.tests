@@ -162,6 +162,22 @@ test "if the open game's name is garbled, the shelved tale opens, and a later on
   expect tab.texts(css(".bests li")) == ["Valley 12 best 341"]
 }
 
+test "a save with extra games, a bad win and a repeated hybrid warns once, and keeps the rest" {
+  text = `{"current":{"setup":{"festival":3},"moves":[{"place":["tanuki",26]}]},"shelf":[{"setup":{"sandbox":2},"moves":[]},{"setup":{"festival":9},"moves":[]},{"setup":{"sandbox":4},"moves":[]}],"tales_won":["tea","nonsense"],"album":["house_well","house_kettle","house_well"]}`
+  tab = open_save(text)
+  expect warnings(tab) == [some_lost] and set_aside(tab) == text
+  expect tab.is_visible("Valley 3") and tab.is_visible("Day 1 of 5")
+  expect piece_at(tab, "C4") == "Tanuki as a house" and tab.is_visible("Album 2/15")
+  tab.click("Free build")
+  expect tab.is_visible("Valley 4")
+  tab.click("Tales")
+  expect tab.is_visible("Tale 1 of 8") and tab.texts(css(".chapters .won")) == ["1"]
+  tab.click("Festival")
+  expect warnings(tab) == [some_lost]
+  tab.reload()
+  expect tab.is_visible("Valley 3") and warnings(tab).is_empty()
+}
+
 test "a sound save, or none, brings no message" {
   tab = open_tab("/")
   expect tab.count(css(".toast")) == 0

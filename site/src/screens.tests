@@ -168,3 +168,17 @@ test "however a tale is opened, it's at the top of the page" {
   tab.tap(button)
   expect_tale_in_sight(tab, title, 375.0, 667.0)
 }
+
+test "where a tale is one note, it's in order, above the map on a tablet and otherwise beside it" {
+  (width, height) = each((768, 1024), (1280, 800), (844, 390))
+  tab = open_touch_screen(width, height)
+  parts = [".tale h2", ".lore > p", ".goal", ".chapters"].map(part => tab.bounding_box(css(part)))
+  for at in 1..parts.size { expect parts[at - 1].y + parts[at - 1].height <= parts[at].y }
+
+  (map, tile) = (tab.bounding_box(css(".board")), tab.bounding_box(css(".tile")))
+  for part in parts {
+    expect if width == 768 { part.y + part.height <= map.y } else { part.x >= map.x + map.width }
+  }
+
+  expect if width == 844 { tile.x >= map.x + map.width } else { tile.y >= map.y + map.height }
+}

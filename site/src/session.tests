@@ -1,5 +1,5 @@
-import test_tabs { css }
-import ./helpers { open_festival, piece_at, place, plot }
+import test_tabs { css, wait }
+import ./helpers { open_festival, open_free_build, piece_at, place, plot, saved_text }
 
 with test_tabs
 
@@ -28,4 +28,19 @@ test "a tile that doesn't suit the ground is refused with a reason" {
   place(tab, "Tanuki", "C1")
   expect tab.is_visible("The woods are too thick to build in.")
   expect tab.is_disabled("Undo")
+}
+
+test "a footbridge is refused off the stream, and a plot that's taken is refused without a word" {
+  tab = open_free_build()
+  place(tab, "Footbridge", "B3")
+  expect tab.is_visible("A footbridge has to go on the stream.")
+  tab.click(plot("C1"))
+  expect tab.is_visible("The woods are too thick to build in.") and tab.is_disabled("Undo")
+  tab.click(plot("E3"))
+  wait(10s)
+  expect piece_at(tab, "E3") == "Footbridge"
+
+  before = saved_text(tab)
+  tab.click(plot("E3"))
+  expect saved_text(tab) == before and tab.count(css(".toast")) == 0
 }

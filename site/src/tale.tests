@@ -1,5 +1,5 @@
 import test_tabs { css, wait }
-import ./helpers { act_out, open_quietly, piece_at, plot }
+import ./helpers { act_out, build, open_quietly, piece_at, plot }
 import ./rules/tales { winning_moves }
 
 with test_tabs
@@ -12,6 +12,18 @@ test "a lost tale says how far short it fell, and can be tried again" {
   expect tab.is_visible("The village has 9 joy, and was hoping for 12.")
   tab.click("Try again")
   expect piece_at(tab, "C3") == "Meadow" and tab.count(css(".chapters .won")) == 0
+}
+
+test "a tale that's lost for want of a hybrid or a ripple says so, and isn't won" {
+  (button, tile, name, shortfall) = each(
+    ("Tale 2", "Tanuki", "E4", "No tanuki ended the day half kettle and half footbridge."),
+    ("Tale 5", "Shrine", "C3", "Your longest ripple was 2, and they were hoping for 3."),
+  )
+  tab = open_quietly()
+  tab.click(button)
+  build(tab, tile, name)
+  expect tab.texts(css(".banner :is(h2, p, button)")) == ["Not quite.", shortfall, "Try again"]
+  expect tab.count(css(".chapters .won")) == 0
 }
 
 test "the tales can be played through in order, and lead to the festival" {
