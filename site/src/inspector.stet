@@ -49,7 +49,7 @@ view AboutPiece(spot: Spot) {
       </p>
     }
     if wants.is_empty() and plot.form() is some(form) {
-      <p>"It gives {form.gift}, and needs nothing."</p>
+      <p>"It gives {form.provides}, and needs nothing."</p>
     }
     <ul class="pictured needs">
       for form in wants key form.name {

@@ -98,7 +98,7 @@ pub fn tile_told(tile: Tile) -> Text {
 
   wants = needs.usual_needs(form).map(need => "a {need.noun}")
   if wants.is_empty() {
-    return "It gives {form.gift} to its neighbors, and needs nothing."
+    return "It gives {form.provides} to its neighbors, and needs nothing."
   }
 
   bank = if needs.needs_crossing(form) {
@@ -107,7 +107,7 @@ pub fn tile_told(tile: Tile) -> Text {
     ""
   }
 
-  "It gives {form.gift} to its neighbors, and wants {wants.join(", then ")}.{bank}"
+  "It gives {form.provides} to its neighbors, and wants {wants.join(", then ")}.{bank}"
 }
 
 pub fn need_told(form: Form, service: Service) -> Text {

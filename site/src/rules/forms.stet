@@ -1,6 +1,6 @@
 // The things that a village is made of, and how a tanuki chooses among them.
 
-pub table Form | noun: Str    | gift: Str {
+pub table Form | noun: Str    | provides: Str {
   house        | "house"      | "company"
   kettle       | "kettle"     | "tea"
   well         | "well"       | "water"
@@ -21,7 +21,7 @@ pub spec fn is_most_requested(form: Form, votes: [Form]) -> Bool {
     and every other: Form { votes.count(v => v == other) <= votes.count(v => v == form) }
 }
 
-// The forms come in the order of their table, so a hybrid can only be written in one way.
+// The forms come once each, in the order of their table, so a shape can only be written in one way.
 pub spec fn is_in_order(shape: [Form]) -> Bool {
   every later in 0..shape.size {
     every earlier in 0..later { Int(shape[earlier]) < Int(shape[later]) }
@@ -32,12 +32,8 @@ pub spec fn is_in_order(shape: [Form]) -> Bool {
 pub fn most_requested(votes: [Form]) -> Shape {
   claim every form: Form { result.has(form) == is_most_requested(form, votes) }
 
-  // A clear winner is never mistaken for a hybrid of itself.
-  claim every later in 0..result.size {
-    every earlier in 0..later { result[earlier] != result[later] }
-  }
-
-  // Otherwise the same tie could count as a change, or be missed by the album.
+  // Otherwise the same tie could count as a change or be missed by the album, and a clear winner
+  // could be listed twice, as a hybrid of itself.
   claim is_in_order(result)
 
   // Whoever asks gets some answer.

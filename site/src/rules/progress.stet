@@ -87,7 +87,7 @@ pub fn Progress.switch_to(edit self, mode: Mode) {
     }
   }
 
-  claim keeps_honors(old self, self) and has_same_honors(old self, self)
+  claim has_same_honors(old self, self)
 
   if mode_of(@current.setup) == mode { return }
   waiting = @shelved(mode) else Play { setup: first_setup(mode) }
@@ -103,7 +103,7 @@ pub fn Progress.start(edit self, setup: Setup) {
   }
 
   claim if is_tidy(old self) { is_tidy(self) }
-  claim keeps_honors(old self, self) and has_same_honors(old self, self)
+  claim has_same_honors(old self, self)
 
   @switch_to(mode_of(setup))
   @current = Play { setup }
