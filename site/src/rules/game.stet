@@ -8,6 +8,8 @@ import ./needs { total_joy }
 import ./ripple { Change }
 import ./village { Village, is_turn, just_placed, only_guest_has_gone }
 
+part game/applause, game/carrying, game/rewinding, game/visits
+
 pub type Move = place(Tile, Spot) | dusk | dawn
 pub Move is Json
 
@@ -18,29 +20,6 @@ pub data Turn {
   // Those of the changes that would have happened anyway. The rest are the tile's own.
   anyway: List<Change>,
   joy_gained: Int,
-}
-
-pub const applause_per_change = 5
-
-// The villagers love a show, so they clap for each of the tile's own changes after the first. This
-// is for the changes that they've seen, which may be only the first few of the turn.
-pub fn Turn.applause_for(self, seen: [Change]) -> Int {
-  max(0, seen.count(change => not @anyway.has(change)) - 1) * applause_per_change
-}
-
-// Whether this tanuki would have taken this same shape, had the plot been left empty.
-spec fn happens_anyway(before: Land, spot: Spot, change: Change) -> Bool {
-  ripple.without_tile(before, spot)[change.spot].piece == Piece.tanuki(change.to)
-}
-
-spec fn applause_due(turn: Turn) -> Int {
-  own = turn.changes.count(change => not turn.anyway.has(change))
-  if own > 1 { 5 * (own - 1) } else { 0 }
-}
-
-spec fn visit_due(land: Land) -> Visit {
-  if any spot: Spot { sees_its_hybrid(land, spot) } { return :pleased }
-  if any spot: Spot { land[spot].piece is some(:guest(_)) } { :disappointed } else { :passed_by }
 }
 
 // An endless supply never runs out, so the player says when night falls.
@@ -115,26 +94,7 @@ fn delivery(supply: Supply, day: Size) -> List<Tile> {
 
 pub fn Game.joy(self) -> Int { total_joy(@village.land) }
 
-pub fn Game.applause(self) -> Int { @turns.sum(turn => turn.applause_for(turn.changes)) }
-
-// The applause partway through the latest turn, with its last few changes still to come.
-pub fn Game.applause_before_last(self, count: Size) -> Int {
-  // Nothing is shown that won't be paid, and in the end all of it is.
-  claim result <= @applause() and if count == 0 { result == @applause() }
-
-  // None of a turn's applause is shown before its ripple begins.
-  claim if @turns.last() is some(turn) and count >= turn.changes.size {
-    result == @applause() - applause_due(turn)
-  }
-
-  turn = @turns.last() else return 0
-  seen = turn.changes[..max(0, turn.changes.size - count)]
-  @applause() - turn.applause_for(turn.changes) + turn.applause_for(seen)
-}
-
 pub fn Game.longest_ripple(self) -> Int { @turns.map(turn => turn.changes.size).max() else 0 }
-
-pub fn gifts_from(visits: [Visit]) -> Int { visits.count(visit => visit == :pleased) * gift }
 
 pub fn Game.score(self) -> Int {
   claim result
@@ -318,18 +278,7 @@ fn Game.place(edit self, tile: Tile, spot: Spot) {
 fn Game.fall_night(edit self) {
   proved require not @is_night
 
-  if @nights.size < @guests.size {
-    @visits.push(
-      if @waiting is not none {
-        :passed_by
-      } else if is_pleased(@village.land) {
-        :pleased
-      } else {
-        :disappointed
-      }
-    )
-  }
-
+  if @nights.size < @guests.size { @visits.push(visit_at_dusk(@waiting, @village.land)) }
   @waiting = none
   @is_night = true
   @nights.push(total_joy(@village.land))
@@ -339,117 +288,4 @@ fn Game.fall_night(edit self) {
 pub fn Game.after(self, move: Move) -> Game? {
   var next = copy self
   if next.play(move) { next } else { none }
-}
-
-// Every building and tanuki is as it was at dusk, and it's a new day with every tile, no guest and
-// nothing in the journal.
-pub spec fn is_morning_after(festival: Game, free_build: Game) -> Bool {
-  only_guest_has_gone(festival.village.land, free_build.village.land)
-    and free_build.supply is :endless
-    and not free_build.is_night
-    and free_build.turns.is_empty()
-    and free_build.nights.is_empty()
-    and free_build.guests.is_empty()
-    and every tile: Tile { free_build.hand.has(tile) == (tile is not :guest(_)) }
-}
-
-// Free build in this game's village, on the morning after. It isn't a turn, so no tanuki changes.
-pub fn Game.carried_over(self) -> Game {
-  claim is_morning_after(self, result)
-
-  var village = copy @village
-  village.see_guest_off()
-  Game(village.land, :endless)
-}
-
-// A change that would have happened anyway never earns applause, and the tile's own do, after the
-// first. Game.play gives what's required.
-pub proof fn applause_is_earned(before: Game, after: Game, turn: Turn) {
-  require after.turns == before.turns + [turn]
-  require every change in turn.changes {
-    turn.anyway.has(change) == happens_anyway(before.village.land, turn.spot, change)
-  }
-
-  spec own =
-    turn.changes.count(change => not happens_anyway(before.village.land, turn.spot, change))
-  claim after.applause() == before.applause() + if own > 1 { 5 * (own - 1) } else { 0 }
-}
-
-// A gift is paid exactly when a guest is pleased as a night falls, and then it's one gift of 30.
-pub proof fn gift_is_earned(before: Game, move: Move, after: Game) {
-  require before.after(move) == after
-
-  spec is_earned = after.nights.size > before.nights.size
-    and any spot: Spot { sees_its_hybrid(after.village.land, spot) }
-  claim gifts_from(after.visits) == gifts_from(before.visits) + if is_earned { 30 } else { 0 }
-}
-
-// A guest stays as it is from its seating until dawn, and nothing else is ever taken off the map.
-pub proof fn only_a_guest_leaves(before: Game, move: Move, after: Game, spot: Spot) {
-  require before.after(move) == after
-
-  spec now = after.village.land[spot].piece
-  claim match before.village.land[spot].piece {
-    some(:guest(guest)) => if move == :dawn { now is none } else { now == Piece.guest(guest) }
-    some(:building(form)) => now == Piece.building(form)
-    some(:tanuki(_)) => now is some(:tanuki(_))
-    none => if now is some(:guest(guest)) {
-      move == :place(:guest(guest), spot) and before.waiting == guest
-    }
-  }
-}
-
-// The land partway through the latest turn, with its last few changes still to come.
-pub fn Game.land_before_last(self, count: Size) -> Land {
-  spec changes = @turns.last()?.changes else []
-  claim every at, change in changes {
-    result[change.spot].piece
-      == Piece.tanuki(if at < changes.size - count { change.to } else { change.from })
-  }
-
-  claim every spot: Spot {
-    result[spot] == @village.land[spot] or changes.any(c => c.spot == spot)
-  }
-
-  // No building is ever drawn as anything else, even for a moment.
-  claim every spot: Spot { ripple.only_shifted(@village.land[spot], result[spot]) }
-  claim if count == 0 { result == @village.land }
-
-  var land = copy @village.land
-  turn = @turns.last() else return land
-  for change in turn.changes[max(0, turn.changes.size - count)..] {
-    land[change.spot].piece = Piece.tanuki(change.from)
-  }
-
-  land
-}
-
-// A ripple is shown as it happened. It starts from the new tile with nothing else changed, and
-// each tanuki changes in just the land whose requests it heard. Game.play gives what's required.
-pub proof fn ripple_is_shown_truly(before: Land, game: Game, turn: Turn, count: Size) {
-  require game.turns.last() == turn
-  require is_turn(before, turn.tile, turn.spot, turn.changes, game.village.land)
-
-  spec placed = just_placed(before, turn.tile, turn.spot)
-  spec shown = game.land_before_last(count)
-  spec next = turn.changes.size - count
-  claim if next <= 0 { shown == placed }
-  claim if 0 <= next < turn.changes.size {
-    shown == ripple.found_by(turn.changes[next].spot, turn.spot, placed, game.village.land)
-  }
-
-  prove every spot: Spot {
-    if next <= 0 { shown[spot] == placed[spot] }
-  }
-
-  prove every spot: Spot {
-    if 0 <= next < turn.changes.size {
-      shown[spot]
-        == if ripple.goes_before(turn.spot, spot, turn.changes[next].spot) {
-          game.village.land[spot]
-        } else {
-          placed[spot]
-        }
-    }
-  }
 }
