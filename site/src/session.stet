@@ -6,10 +6,11 @@ import ./rules/game { Move, Turn }
 import ./rules/grid { Spot }
 import ./rules/guests
 import ./rules/land { Tile }
+import ./rules/opening { is_damaged, read_save }
 import ./rules/play { Play, Setup }
 import ./rules/progress { Mode, Progress, mode_of }
 import ./rules/ripple { Change }
-import ./rules/salvage { read_save, read_strictly, salvage }
+import ./rules/salvage { salvage }
 import ./words
 
 const save_key = "teakettle-village"
@@ -24,11 +25,14 @@ pub live mode = mode_of(@setup)
 pub live game = @play.game()
 pub live shelved_free_build = @progress.shelved(:sandbox)
 
-// This reads the same text strictly, just to notice when `saved` has had to leave something out.
-live strictly_read = storage.slot(save_key, Progress {}, from_text: read_strictly)
+// A slot only tells of text that it refuses, and `saved` takes whatever it can. So this second one
+// watches the same text and refuses any damage. Its value is never used.
+live damage_watch = storage.slot(save_key, Progress {}, from_text: refuse_damage)
+
+fn refuse_damage(text: Str) -> Progress? { if is_damaged(text) { none } else { Progress {} } }
 
 task report_damage {
-  run while @strictly_read.is_unreadable
+  run while @damage_watch.is_unreadable
 
   text = Storage.get(:local, save_key) else return
   _ = Storage.set(:local, "{save_key}.unread", text)

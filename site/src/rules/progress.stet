@@ -37,8 +37,9 @@ pub data Progress {
 
 pub Progress is Json
 
-// Each mode has one game at most. That's so at first and of whatever is read, and play keeps it so.
-pub fn is_tidy(progress: Progress) -> Bool {
+// No mode has two different games. That's so at first and of any save that's opened, and playing
+// keeps it so.
+pub fn has_one_game_a_mode(progress: Progress) -> Bool {
   shelf = progress.shelf
   shelf.all(play => mode_of(play.setup) != mode_of(progress.current.setup))
     and shelf.all(a => shelf.all(b => mode_of(a.setup) != mode_of(b.setup) or a == b))
@@ -51,7 +52,7 @@ pub spec fn has_no_repeats(album: [Hybrid]) -> Bool {
   }
 }
 
-claim is_tidy(Progress {})
+claim has_one_game_a_mode(Progress {})
 
 // No tale's win or hybrid has been lost, and no best score has gone down.
 spec fn keeps_honors(before: Progress, after: Progress) -> Bool {
@@ -81,8 +82,8 @@ pub fn Progress.switch_to(edit self, mode: Mode) {
 
   // Nor any other, and you come back to each one as you left it.
   claim every play in old @shelf { mode_of(play.setup) == mode or @shelf.has(play) }
-  claim if is_tidy(old self) {
-    is_tidy(self) and every play in old @shelf {
+  claim if has_one_game_a_mode(old self) {
+    has_one_game_a_mode(self) and every play in old @shelf {
       if mode_of(play.setup) == mode { @current == play }
     }
   }
@@ -102,7 +103,7 @@ pub fn Progress.start(edit self, setup: Setup) {
     mode_of(play.setup) == mode_of(setup) or @shelf.has(play)
   }
 
-  claim if is_tidy(old self) { is_tidy(self) }
+  claim if has_one_game_a_mode(old self) { has_one_game_a_mode(self) }
   claim has_same_honors(old self, self)
 
   @switch_to(mode_of(setup))
@@ -119,13 +120,13 @@ pub fn Progress.start_instead_of(edit self, seen: Play, setup: Setup) {
   }
 
   // It costs no village but the one that was seen, and nothing that has been earned.
-  claim if is_tidy(old self) and mode_of(setup) == mode_of(seen.setup) {
+  claim if has_one_game_a_mode(old self) and mode_of(setup) == mode_of(seen.setup) {
     every play in old @shelf + [old @current] {
       play == seen or play == @current or @shelf.has(play)
     }
   }
 
-  claim if is_tidy(old self) { is_tidy(self) }
+  claim if has_one_game_a_mode(old self) { has_one_game_a_mode(self) }
   claim has_same_honors(old self, self)
 
   if @current == seen { @start(setup) }
@@ -142,8 +143,8 @@ pub fn Progress.keep_building(edit self, seen: Play, replaced: Play?) {
   }
 
   // It costs no village but the one that was asked about, and nothing that has been earned.
-  claim if is_tidy(old self) {
-    is_tidy(self) and every play in old @shelf + [old @current] {
+  claim if has_one_game_a_mode(old self) {
+    has_one_game_a_mode(self) and every play in old @shelf + [old @current] {
       play == replaced or play == @current or @shelf.has(play)
     }
   }
@@ -175,7 +176,7 @@ pub fn Progress.make(edit self, move: Move) -> Bool {
 
   claim @current.setup == old @current.setup and @shelf == old @shelf
   claim keeps_honors(old self, self)
-  claim if is_tidy(old self) { is_tidy(self) }
+  claim if has_one_game_a_mode(old self) { has_one_game_a_mode(self) }
   claim if has_no_repeats(old @album) { has_no_repeats(@album) }
 
   // However much is built on a festival's village, it's never scored.

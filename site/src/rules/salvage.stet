@@ -1,35 +1,22 @@
-// Keeps what can be read of a damaged save.
+// Keeps what can be kept of a save that won't open as it stands. opening.stet says which those are.
 import json { Json }
 import ./game { Move }
 import ./hybrids { Hybrid }
 import ./play { Play, Setup }
-import ./progress { Mode, Progress, has_no_repeats, is_tidy, mode_of }
+import ./progress { Mode, Progress, has_one_game_a_mode, mode_of }
 import ./tales { Tale }
 
-pub fn read_save(text: Str) -> Progress? {
-  // A sound save is read just as it always was.
-  claim if json.try_decode<Progress>(text) is some(sound) {
-    if is_tidy(sound) and has_no_repeats(sound.album) { result == sound }
-  }
+// Returns none if there isn't a game, a win, a best score or a hybrid to keep.
+pub fn salvage(text: Str) -> Progress? {
+  claim if result is some(kept) { has_one_game_a_mode(kept) }
 
-  // Whatever the text, no game can hide another or be lost to it, and no hybrid counts twice.
-  claim if result is some(opened) { is_tidy(opened) }
-  claim if result is some(opened) { has_no_repeats(opened.album) }
-
-  without_repeats(try (read_whole(text) else salvage(text)))
-}
-
-// An open game that's missing is decoded as the first tale, which may hide a tale on the shelf.
-fn read_whole(text: Str) -> Progress? {
-  progress = try json.try_decode<Progress>(text)
-  if is_tidy(progress) { progress } else { none }
+  drop_extra_games(try readable_parts(text))
 }
 
 // Of a mode's games, this keeps the open one, or else the one that was shelved last.
-fn without_repeats(take progress: Progress) -> Progress {
-  claim is_tidy(result) and has_no_repeats(result.album)
-  claim result == Progress { ..old progress, shelf: result.shelf, album: result.album }
-  claim every hybrid: Hybrid { result.album.has(hybrid) == old progress.album.has(hybrid) }
+fn drop_extra_games(take progress: Progress) -> Progress {
+  claim has_one_game_a_mode(result)
+  claim result == Progress { ..old progress, shelf: result.shelf }
   claim every at, play in old progress.shelf {
     result.shelf.has(play)
       or ((old progress.shelf)[at + 1..] + [result.current]).any(
@@ -37,34 +24,16 @@ fn without_repeats(take progress: Progress) -> Progress {
       )
   }
 
-  if not is_tidy(progress) {
+  if not has_one_game_a_mode(progress) {
     progress.shelf = Mode.all
       .filter(mode => mode != mode_of(progress.current.setup))
       .filter_map(mode => progress.shelf.last_where(play => mode_of(play.setup) == mode))
   }
 
-  progress.album = Set.of(progress.album).keys()
   progress
 }
 
-// This also refuses a garbled name, or a null for a list, which `read_save` takes as nothing saved.
-// json.decode_strict would do the same, but it makes the page a quarter larger.
-pub fn read_strictly(text: Str) -> Progress? {
-  progress = try read_whole(text)
-  written = json.encode(progress)
-  known = Set.of(written.split_text("\""))
-
-  // Every second piece is what's between two quotes.
-  for at, piece in text.split_text("\"") {
-    is_lost = if at % 2 == 1 { not known.has(piece) } else { piece.contains("null") }
-    if is_lost { return none }
-  }
-
-  progress
-}
-
-// Returns none if there isn't a game, a win, a best score or a hybrid to keep.
-pub fn salvage(text: Str) -> Progress? {
+fn readable_parts(text: Str) -> Progress? {
   open = read_play(part(text, "current"))
   shelf = pieces(part(text, "shelf"), '[').filter_map(read_play)
   var kept = Progress {

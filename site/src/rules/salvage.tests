@@ -1,8 +1,10 @@
 import ./saves { carried_village, three_games }
 
-fn sound() -> Progress {
+pub fn sound() -> Progress {
   json.try_decode<Progress>(three_games) else panic("it's a sound save")
 }
+
+pub fn without_extra_games(progress: Progress) -> Progress { drop_extra_games(progress) }
 
 // The old save with one piece of its text replaced.
 fn damaged(piece: Str, by: Str) -> Progress {
@@ -116,7 +118,7 @@ test "a save that's cut short anywhere keeps what came before, and nothing that 
 }
 
 test "nothing is lost from a save whose values are all sound" (progress: Progress) {
-  expect salvage(json.encode(progress)) == progress
+  expect readable_parts(json.encode(progress)) == progress
 }
 
 test "one garbled letter costs at most the part that it's in" (place: u16, letter: Char) {
@@ -134,61 +136,4 @@ test "one garbled letter costs at most the part that it's in" (place: u16, lette
     kept.album == whole.album,
   ]
   expect are_whole.count(is_whole => not is_whole) <= 1
-}
-
-test "whatever the page has saved is sound, however it's spaced" (drawn: Progress) {
-  progress = without_repeats(drawn)
-  text = json.encode(progress)
-  expect read_strictly(text) == progress and read_strictly(json.pretty(text)) == progress
-}
-
-test "a garbled save is sound just when the library's strict reader says so" (place: u16) {
-  at = Int(place) % three_games.trim().size
-  text = three_games[..at] + "x" + three_games[at + 1..]
-  strictly = some(json.decode_strict<Progress>(text)) catch _ { none }
-  expect read_strictly(text) == strictly
-}
-
-test "whichever letter is damaged, a game that's played afterward is as it was left" {
-  text = each(three_games, carried_village).trim()
-  letter = each("x", "", "\"", "}")
-  for at in 0..text.size {
-    var progress = read_save(text[..at] + letter + text[at + 1..]) else Progress {}
-    games = [Setup.tale(:feast), Setup.festival(3), Setup.sandbox(3)].map(setup => Play {
-      setup,
-      moves: [Move.place(:tanuki, 18)],
-    })
-
-    for game in games {
-      progress.start(game.setup)
-      progress.current.moves = game.moves
-    }
-
-    progress = read_save(json.encode(progress)) else panic("it was saved")
-    for game in games {
-      progress.switch_to(mode_of(game.setup))
-      expect progress.current == game
-    }
-  }
-}
-
-test "a garbled letter in the open game's name opens the tale that was left on the shelf" {
-  at = 2 + each(0.."current".size)
-  text = three_games[..at] + each("x", "") + three_games[at + 1..]
-  expect read_save(text)
-    == Progress { ..sound(), current: sound().shelf[0], shelf: [sound().shelf[1]] }
-}
-
-test "a save with two tales counts as damaged, and keeps the one that was played last" {
-  (left, played) =
-    (sound().shelf[0], Play { setup: :tale(:feast), moves: [Move.place(:tanuki, 18)] })
-  festival = sound().shelf[1]
-  for (current, shelf, kept) in [
-    (played, [left, festival], festival),
-    (festival, [left, played], played),
-  ] {
-    text = json.encode(Progress { ..sound(), current, shelf })
-    expect read_strictly(text) is none
-    expect read_save(text) == Progress { ..sound(), current, shelf: [kept] }
-  }
 }
