@@ -1,43 +1,22 @@
 // The game that's being played, and what the player can do to it.
-import storage
 import widgets/toasts
 import ./music
 import ./rules/game { Move, Turn }
 import ./rules/grid { Spot }
 import ./rules/guests
 import ./rules/land { Tile }
-import ./rules/opening { is_damaged, read_save }
 import ./rules/play { Play, Setup }
-import ./rules/progress { Mode, Progress, mode_of }
+import ./rules/progress { Mode, mode_of }
 import ./rules/ripple { Change }
-import ./rules/salvage { salvage }
+import ./save
 import ./words
 
-const save_key = "teakettle-village"
-
-live saved =
-  storage.slot(save_key, Progress {}, from_text: read_save, on.outside_change: end_ripple())
-
-pub live progress = @saved.value
+pub live progress = save.progress
 pub live play = @progress.current
 pub live setup = @play.setup
 pub live mode = mode_of(@setup)
 pub live game = @play.game()
 pub live shelved_free_build = @progress.shelved(:sandbox)
-
-// A slot only tells of text that it refuses, and `saved` takes whatever it can. So this second one
-// watches the same text and refuses any damage. Its value is never used.
-live damage_watch = storage.slot(save_key, Progress {}, from_text: refuse_damage)
-
-fn refuse_damage(text: Str) -> Progress? { if is_damaged(text) { none } else { Progress {} } }
-
-task report_damage {
-  run while @damage_watch.is_unreadable
-
-  text = Storage.get(:local, save_key) else return
-  _ = Storage.set(:local, "{save_key}.unread", text)
-  toasts.show(words.damage_told(salvage(text) is not none), kind: :warning, duration: 0s)
-}
 
 // A turn is worked out all at once, and then shown a change at a time.
 var changes_to_come: Size = 0
@@ -102,7 +81,7 @@ task dance {
   await music.play_dance()
 }
 
-fn end_ripple() {
+pub fn end_ripple() {
   show_ripple.stop()
   @changes_to_come = 0
 }
@@ -141,7 +120,7 @@ fn announce_finds(known: Size) {
 
 fn make(move: Move) -> Bool {
   music.wake()
-  @saved.change(it => it.make(move))
+  save.change(it => it.make(move))
 }
 
 pub fn greet_dawn() { _ = make(:dawn) }
@@ -150,7 +129,7 @@ pub fn call_night() { _ = make(:dusk) }
 
 pub fn undo() {
   end_ripple()
-  @saved.change(it => it.current.undo())
+  save.change(it => it.current.undo())
 }
 
 pub fn switch_to(next: Mode) {
@@ -158,14 +137,14 @@ pub fn switch_to(next: Mode) {
   music.wake()
   end_ripple()
   @chosen = none
-  @saved.change(it => it.switch_to(next))
+  save.change(it => it.switch_to(next))
   show_tale_from_top()
 }
 
 pub fn start(next: Setup) {
   end_ripple()
   @chosen = none
-  @saved.change(it => it.start(next))
+  save.change(it => it.start(next))
   show_tale_from_top()
 }
 
@@ -177,10 +156,10 @@ fn show_tale_from_top() {
 pub fn start_instead_of(seen: Play, next: Setup) {
   end_ripple()
   @chosen = none
-  @saved.change(it => it.start_instead_of(seen, next))
+  save.change(it => it.start_instead_of(seen, next))
 }
 
 pub fn keep_building(seen: Play, replaced: Play?) {
   @chosen = none
-  @saved.change(it => it.keep_building(seen, replaced))
+  save.change(it => it.keep_building(seen, replaced))
 }
