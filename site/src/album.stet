@@ -1,14 +1,14 @@
 // The hybrids that the player has made, and silhouettes of the rest.
 import ./art/portrait { Portrait }
 import ./rules/hybrids { Hybrid }
+import ./save
 import ./scroll { Scroll }
-import ./session
 import ./words
 
 pub view Album(on.close) {
   <Scroll title="Album of muddles" on.close={on.close()}>
     <p>
-      "You've made {session.progress.album.size} of the {Hybrid.all.size} ways to be stuck halfway."
+      "You've made {save.progress.album.size} of the {Hybrid.all.size} ways to be stuck halfway."
     </p>
     <ul class="album">
       for hybrid in Hybrid.all { <Entry hybrid={hybrid}/> }
@@ -17,7 +17,7 @@ pub view Album(on.close) {
 }
 
 view Entry(hybrid: Hybrid) {
-  live is_found = session.progress.album.has(hybrid)
+  live is_found = save.progress.album.has(hybrid)
 
   <li class.found={@is_found}>
     <Portrait piece={:tanuki(hybrid.shape())}/>

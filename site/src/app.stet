@@ -14,10 +14,13 @@ import ./help { Help }
 import ./inspector { Inspector }
 import ./keys
 import ./music
+import ./played
 import ./rules/hybrids { Hybrid }
 import ./rules/progress { Mode }
 import ./sandbox
+import ./save
 import ./session
+import ./shown
 import ./speaker { BrowserSpeaker, Speaker }
 import ./tale
 
@@ -38,7 +41,7 @@ fn press(event: KeyEvent) {
 }
 
 view Page() {
-  <div class="page light" class.night={session.is_night} on.keydown={press(event)}>
+  <div class="page light" class.night={shown.is_night} on.keydown={press(event)}>
     <Backdrop/>
     <Masthead/>
     <main>
@@ -63,7 +66,7 @@ view Masthead() {
       id="modes"
       aria-label="Ways to play"
       items={Mode.all}
-      selected={session.mode}
+      selected={played.mode}
       on.select={session.switch_to(value)}
     >
       view label(mode) { {mode.label} }
@@ -71,7 +74,7 @@ view Masthead() {
     <div class="tools">
       <button class="round" aria-label="Album" on.click={@reading = :album}>
         <Icon name={icons.book_open}/>
-        <span>"Album {session.progress.album.size}/{Hybrid.all.size}"</span>
+        <span>"Album {save.progress.album.size}/{Hybrid.all.size}"</span>
       </button>
       <button class="round" aria-label="How to play" on.click={@reading = :help}>
         <Icon name={icons.circle_question_mark}/>
@@ -91,7 +94,7 @@ view Masthead() {
 }
 
 view Story() {
-  match session.setup {
+  match played.setup {
     :tale(which) => <tale.Story tale={which}/>
     :festival(_) => <festival.Story/>
     :sandbox(number) | :carried(number, _) => <sandbox.Story number={number}/>
@@ -100,8 +103,8 @@ view Story() {
 
 view Tray() {
   <div class="tray">
-    if session.is_night { <Nightfall/> } else { <Hand/> }
-    <button class="round" disabled={not session.play.can_undo()} on.click={session.undo()}>
+    if shown.is_night { <Nightfall/> } else { <Hand/> }
+    <button class="round" disabled={not played.play.can_undo()} on.click={session.undo()}>
       <Icon name={icons.undo_2}/>
       "Undo"
     </button>
@@ -109,7 +112,7 @@ view Tray() {
 }
 
 view Nightfall() {
-  match session.setup {
+  match played.setup {
     :tale(which) => <tale.Nightfall tale={which}/>
     :festival(_) => <festival.Nightfall/>
     :sandbox(_) | :carried(_, _) => <sandbox.Nightfall/>

@@ -5,13 +5,15 @@ import ./bubbles { Bubble }
 import ./forecast
 import ./marks { Ripple, Smoke }
 import ./night { Fireflies, Glow, NightPlot }
+import ./played
 import ./pointer
 import ./rules/grid { Spot }
 import ./rules/land { Piece }
 import ./session
+import ./shown
 import ./words
 
-live land = session.land
+live land = shown.land
 
 // The part of the picture to show, with room for roofs above the map and cliffs below it.
 fn frame(spots: [Spot]) -> Text {
@@ -22,24 +24,24 @@ fn frame(spots: [Spot]) -> Text {
 }
 
 pub view Board() {
-  <svg class="board painted" viewBox={frame(session.spots)} role="group" aria-label="The village">
+  <svg class="board painted" viewBox={frame(played.spots)} role="group" aria-label="The village">
     <Fades/>
     <Glow/>
-    for spot in session.spots {
+    for spot in played.spots {
       <g transform={move_to(spot)}><Terrain spot={spot} ground={@land[spot].ground}/></g>
     }
-    for spot in session.spots { <PlotButton spot={spot}/> }
+    for spot in played.spots { <PlotButton spot={spot}/> }
     if pointer.spot is some(spot) {
       <path class="cursor" d={outline} transform={move_to(spot)}/>
     }
-    for spot in session.spots { <Occupant spot={spot}/> }
-    if session.is_night {
-      <Fireflies spots={session.spots}/>
+    for spot in played.spots { <Occupant spot={spot}/> }
+    if shown.is_night {
+      <Fireflies spots={played.spots}/>
     } else {
-      for spot in session.spots { <PlotName spot={spot}/> }
-      for spot in session.spots { <Bubble spot={spot}/> }
+      for spot in played.spots { <PlotName spot={spot}/> }
+      for spot in played.spots { <Bubble spot={spot}/> }
     }
-    if session.is_rippling and session.game.turns.last() is some(turn) {
+    if shown.is_rippling and played.game.turns.last() is some(turn) {
       <Ripple key={turn.spot} turn={turn}/>
     }
     <forecast.Marks/>
@@ -48,7 +50,7 @@ pub view Board() {
 
 // Only these take the pointer, so a tall roof never gets in the way of the plot behind it.
 view PlotButton(spot: Spot) {
-  live is_open = session.tile is some(tile) and session.game.allows(:place(tile, spot))
+  live is_open = session.tile is some(tile) and played.game.allows(:place(tile, spot))
 
   <path
     id="plot-{spot}"
@@ -57,7 +59,7 @@ view PlotButton(spot: Spot) {
     d={outline}
     transform={move_to(spot)}
     role="button"
-    aria-label={words.plot_label(@land[spot], spot, session.is_night)}
+    aria-label={words.plot_label(@land[spot], spot, shown.is_night)}
     tabindex={if pointer.tab_stop == spot { 0 } else { -1 }}
     on.pointerenter={pointer.hover(event, spot)}
     on.pointermove={pointer.move(event, spot)}
@@ -80,11 +82,11 @@ view PlotName(spot: Spot) {
 view Occupant(spot: Spot) {
   plot = @land[spot]
   ghost = forecast.ghost_at(spot)
-  is_at_dance = session.is_night and (plot.has_tanuki() or plot.has_guest())
+  is_at_dance = shown.is_night and (plot.has_tanuki() or plot.has_guest())
 
   <g transform={move_to(spot)} data-spot={grid.name_of(spot)}>
     if plot.ground == :woods { <Woods spot={spot}/> }
-    if session.is_night { <NightPlot plot={plot} spot={spot}/> }
+    if shown.is_night { <NightPlot plot={plot} spot={spot}/> }
     if not is_at_dance and plot.piece is some(piece) {
       <Standing key={words.plot_name(plot)} piece={piece} is_hidden={ghost is not none}/>
     }
@@ -96,7 +98,7 @@ view Occupant(spot: Spot) {
 view Standing(piece: Piece, is_hidden: Bool) {
   <g class.outgoing={is_hidden} transform="translate(0 18)">
     <ellipse class="shadow" cy="2" rx="36" ry="10"/>
-    <g class="entrance"><Figure piece={piece} is_pleased={session.is_guest_pleased}/></g>
+    <g class="entrance"><Figure piece={piece} is_pleased={shown.is_guest_pleased}/></g>
     if piece is :tanuki(_) { <Smoke/> }
   </g>
 }

@@ -8,9 +8,10 @@ import ./rules/grid { Spot }
 import ./rules/land { Plot, Tile }
 import ./rules/needs
 import ./session
+import ./shown
 
 // The tanuki that the player is pointing at, or the place for the one in hand.
-live listener = if pointer.spot is some(spot) and would_listen(session.land[spot]) {
+live listener = if pointer.spot is some(spot) and would_listen(shown.land[spot]) {
   some(spot)
 } else {
   none
@@ -29,10 +30,10 @@ pub view Bubble(spot: Spot) {
   if ghost is some(:tanuki([_, _, ..])) { return }
 
   if @listener is some(listener) and grid.distance(listener, spot) == 1 {
-    if needs.request(session.land, spot, listener) is some(form) {
+    if needs.request(shown.land, spot, listener) is some(form) {
       <Thought spot={spot} form={form} is_vote={true}/>
     }
-  } else if ghost is not some(:tanuki(_)) and needs.wish_at(session.land, spot) is some(form) {
+  } else if ghost is not some(:tanuki(_)) and needs.wish_at(shown.land, spot) is some(form) {
     <Thought spot={spot} form={form} is_vote={false}/>
   }
 }

@@ -1,27 +1,28 @@
 // The festival's five days, so that the player can plan for each one's guest and cart.
 import ./art/portrait { Portrait }
+import ./played
 import ./rules/guests { Guest }
 import ./rules/land { Tile }
 import ./scroll { Scroll }
-import ./session
+import ./shown
 import ./words
 
 pub view Calendar() {
   var is_open = false
 
   <ol class="visits" aria-label="Each day's guest">
-    for at, guest in session.game.guests key at {
-      <li aria-current={at + 1 == session.game.day()} data-tip={guest.seeks.title}>
+    for at, guest in played.game.guests key at {
+      <li aria-current={at + 1 == played.game.day()} data-tip={guest.seeks.title}>
         <Portrait piece={:tanuki(guest.seeks.shape())}/>
         <Outcome number={at + 1}/>
       </li>
     }
   </ol>
   <button class="small" on.click={@is_open = true}>"Guests and carts"</button>
-  if @is_open and session.game.supply is :carts(carts) {
+  if @is_open and played.game.supply is :carts(carts) {
     <Scroll title="Guests and carts" on.close={@is_open = false}>
       <ol class="calendar">
-        for at, guest in session.game.guests key at {
+        for at, guest in played.game.guests key at {
           <Day number={at + 1} guest={guest} cart={carts[at]}/>
         }
       </ol>
@@ -30,7 +31,7 @@ pub view Calendar() {
 }
 
 view Day(number: Int, guest: Guest, cart: [Tile]) {
-  <li aria-current={number == session.game.day()}>
+  <li aria-current={number == played.game.day()}>
     <h3>"Day {number} " <Outcome number={number}/></h3>
     <div class="meeting">
       <Portrait piece={:guest(guest)}/>
@@ -56,9 +57,9 @@ view Day(number: Int, guest: Guest, cart: [Tile]) {
 }
 
 view Outcome(number: Int) {
-  if session.visits.get(number - 1) is some(visit) {
+  if shown.visits.get(number - 1) is some(visit) {
     <small class="outcome {visit.name}">{words.visit_name(visit)}</small>
-  } else if number == session.game.day() {
+  } else if number == played.game.day() {
     <small class="outcome">"Today"</small>
   }
 }

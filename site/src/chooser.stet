@@ -1,7 +1,8 @@
 // Asks which valley to open, by its number or from the festival's best scores.
+import ./played
 import ./rules/valley
 import ./scroll { Scroll }
-import ./session
+import ./shown
 
 pub view Chooser(on.choose: Int, on.close) {
   var typed = ""
@@ -31,17 +32,17 @@ pub view Chooser(on.choose: Int, on.close) {
         </p>
       }
     </form>
-    if session.mode == :festival { <Bests on.choose={on.choose(value)}/> }
+    if played.mode == :festival { <Bests on.choose={on.choose(value)}/> }
   </Scroll>
 }
 
 view Bests(on.choose: Int) {
   <h3>"Your best scores"</h3>
-  if session.bests.is_empty() {
+  if shown.bests.is_empty() {
     <p>"Finish a festival, and its valley will be listed here."</p>
   }
   <ul class="bests">
-    for (number, best) in session.bests key number {
+    for (number, best) in shown.bests key number {
       <li>
         <button on.click={on.choose(number)}>
           "Valley {number} " <small>"best {best}"</small>

@@ -1,10 +1,11 @@
 // Tells what the tile in hand would do, or else what the latest turn did.
 import ./art/portrait { Portrait }
 import ./forecast
+import ./played
 import ./rules/game { Turn }
 import ./rules/grid
 import ./rules/ripple { Change }
-import ./session
+import ./shown
 import ./words { Tense }
 
 pub view Chronicle() {
@@ -14,9 +15,9 @@ pub view Chronicle() {
     </section>
   }
   <div aria-live="polite">
-    if session.game.turns.last() is some(turn) {
+    if played.game.turns.last() is some(turn) {
       <section class="note chronicle past">
-        <Account turn={turn} changes={session.changes} tense={:did}/>
+        <Account turn={turn} changes={shown.changes} tense={:did}/>
       </section>
     }
   </div>
@@ -30,7 +31,7 @@ view Account(turn: Turn, changes: [Change], tense: Tense) {
     if tense == :would { "?" }
     <small>
       "{words.signed(turn.joy_gained)} joy"
-      if applause > 0 and session.mode == :festival { ", +{applause} applause" }
+      if applause > 0 and played.mode == :festival { ", +{applause} applause" }
     </small>
   </h3>
   if turn.changes.is_empty() { <p>{tense.no_change}</p> }
@@ -40,7 +41,7 @@ view Account(turn: Turn, changes: [Change], tense: Tense) {
         <Portrait piece={:tanuki(change.to)}/>
         <span>
           {words.change_told(change, tense)}
-          if session.is_marked(turn, change) { " " <em class="anyway">{tense.anyway}</em> }
+          if played.is_marked(turn, change) { " " <em class="anyway">{tense.anyway}</em> }
         </span>
       </li>
     }

@@ -1,33 +1,31 @@
 // The festival: five days of building, to outscore the fox.
 import ./banner { Banner }
 import ./calendar { Calendar }
+import ./played
 import ./restart { Restart }
 import ./rules/fox
-import ./rules/game { gifts_from }
 import ./rules/needs { total_joy }
 import ./rules/play { Setup }
 import ./rules/valley
 import ./session
+import ./shown
 import ./words
-
-live gifts = gifts_from(session.visits)
-live score = session.nights.sum() + session.applause + @gifts
 
 // She plays the whole festival to find this out, so it's only worked out when the valley changes.
 live fox_score = fox.play_out(valley.festival(@valley_number)).score()
-live valley_number = if session.setup is :festival(number) { number } else { 1 }
+live valley_number = if played.setup is :festival(number) { number } else { 1 }
 live next_valley = Setup.festival(valley.next_number(@valley_number))
 
 pub view Story() {
   <section class="note story">
     <p class="eyebrow">
       "Valley {@valley_number}"
-      if session.bests.first_where(((number, _)) => number == @valley_number) is some((_, best)) {
+      if shown.bests.first_where(((number, _)) => number == @valley_number) is some((_, best)) {
         " · your best is {best}"
       }
     </p>
     <h2>
-      if session.is_night { "Night" } else { "Day" } " {session.game.day()} of {valley.days}"
+      if shown.is_night { "Night" } else { "Day" } " {played.game.day()} of {valley.days}"
     </h2>
     <p>
       "Each night adds the village's joy to your score, ripples earn applause, and guests give gifts. The fox scored "
@@ -35,15 +33,15 @@ pub view Story() {
       " with these same tiles."
     </p>
     <dl class="figures">
-      <div><dt>"Joy now"</dt><dd>{total_joy(session.land)}</dd></div>
-      <div><dt>"Applause"</dt><dd>{session.applause}</dd></div>
-      <div><dt>"Gifts"</dt><dd>{@gifts}</dd></div>
-      <div><dt>"Score"</dt><dd>{@score}</dd></div>
+      <div><dt>"Joy now"</dt><dd>{total_joy(shown.land)}</dd></div>
+      <div><dt>"Applause"</dt><dd>{shown.applause}</dd></div>
+      <div><dt>"Gifts"</dt><dd>{shown.gifts}</dd></div>
+      <div><dt>"Score"</dt><dd>{shown.score}</dd></div>
     </dl>
     <ol class="moons" aria-label="Joy on each night">
       for night in 0..valley.days {
-        <li class.risen={night < session.nights.size}>
-          if session.nights.get(night) is some(joy) { {joy} } else { "·" }
+        <li class.risen={night < shown.nights.size}>
+          if shown.nights.get(night) is some(joy) { {joy} } else { "·" }
         </li>
       }
     </ol>
@@ -53,12 +51,12 @@ pub view Story() {
 }
 
 pub view Nightfall() {
-  news = words.visit_told(session.game)
+  news = words.visit_told(played.game)
 
-  if session.is_over {
+  if shown.is_over {
     <Banner
-      title={words.verdict(@score, @fox_score)}
-      detail="You scored {@score}, and the fox scored {@fox_score}."
+      title={words.verdict(shown.score, @fox_score)}
+      detail="You scored {shown.score}, and the fox scored {@fox_score}."
       news={news}
     >
       // The focus rests here, and comes back after a question, so that a stray key presses nothing.
@@ -75,8 +73,8 @@ pub view Nightfall() {
     </Banner>
   } else {
     <Banner
-      title="Pon poko pon! +{session.game.joy()}"
-      detail={words.dance_told(session.land)}
+      title="Pon poko pon! +{played.game.joy()}"
+      detail={words.dance_told(shown.land)}
       news={news}
     >
       <button class="primary" autofocus on.click={session.greet_dawn()}>"Greet the morning"</button>

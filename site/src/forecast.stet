@@ -2,6 +2,7 @@
 import ./art/ground { move_to, x_of, y_of }
 import ./art/portrait { Figure }
 import ./marks { Number }
+import ./played
 import ./pointer
 import ./rules/game { Game }
 import ./rules/grid { Spot }
@@ -9,6 +10,7 @@ import ./rules/guests { is_pleased }
 import ./rules/land { Piece }
 import ./rules/outlook { Outlook }
 import ./session
+import ./shown
 import ./words
 
 // It's the real turn, played on a copy of the game, so it can't disagree with what follows.
@@ -17,8 +19,8 @@ pub live turn = @next?.turns.last()
 live would_please = @next is some(after) and is_pleased(after.village.land)
 
 fn foresee() -> Game? {
-  if not session.is_settled { return none }
-  session.game.after(:place(try session.tile, try pointer.spot))
+  if shown.has_changes_to_come { return none }
+  played.game.after(:place(try session.tile, try pointer.spot))
 }
 
 // The piece that would be new or different at this spot.
@@ -28,8 +30,8 @@ pub fn ghost_at(spot: Spot) -> Piece? {
     return Piece.tanuki(change.to)
   }
 
-  plot = session.land[spot]
-  if plot.has_guest() and @would_please != session.is_guest_pleased { return plot.piece }
+  plot = shown.land[spot]
+  if plot.has_guest() and @would_please != shown.is_guest_pleased { return plot.piece }
   if spot == coming.spot { coming.tile.piece() } else { none }
 }
 
@@ -45,7 +47,7 @@ pub view Marks() {
   for i, change in coming.changes key i {
     if coming.changes.size > 1 or change.spot != coming.spot {
       <g transform={move_to(change.spot)}>
-        <Number number={i + 1} is_marked={session.is_marked(coming, change)}/>
+        <Number number={i + 1} is_marked={played.is_marked(coming, change)}/>
       </g>
     }
   }
@@ -57,15 +59,15 @@ pub view Marks() {
       <text y="15.5" font-size="16">"{words.signed(coming.joy_gained)} joy"</text>
     </g>
   </g>
-  if @next is some(after) and outlook.between(session.game, after) is some(news) {
+  if @next is some(after) and outlook.between(played.game, after) is some(news) {
     <GuestNews news={news}/>
   }
 }
 
 // It hangs on the cliffs under the map, where it covers nothing and is just above the hand.
 view GuestNews(news: Outlook) {
-  last = session.spots.last() else return
-  center = session.spots.sum(x_of) / session.spots.size
+  last = played.spots.last() else return
+  center = played.spots.sum(x_of) / played.spots.size
 
   <g transform="translate({center} {y_of(last) + 44})">
     <g class="outlook {news.name}">

@@ -1,14 +1,15 @@
 // The tiles that are waiting to be placed, and the guest who waits beside them.
 import ./art/portrait { Portrait }
+import ./played
 import ./rules/land { Tile }
 import ./session
 import ./words
 
 // Tiles of one kind share a card.
-live kinds = Set.of(session.game.hand).keys()
+live kinds = Set.of(played.game.hand).keys()
 
 pub fn pick_next() {
-  cards = Set.of(session.game.choices()).keys()
+  cards = Set.of(played.game.choices()).keys()
   at = cards.find(session.tile else return) else return
   session.choose(cards[(at + 1) % cards.size])
 }
@@ -17,8 +18,8 @@ pub view Hand() {
   <div class="hand" role="group" aria-label="Your tiles">
     for tile in @kinds key words.tile_name(tile) { <Card tile={tile}/> }
   </div>
-  if session.game.waiting is some(guest) { <Card tile={:guest(guest)}/> }
-  if session.game.turns.is_empty() {
+  if played.game.waiting is some(guest) { <Card tile={:guest(guest)}/> }
+  if played.game.turns.is_empty() {
     <p class="prompt">
       <span class="for-mouse">"Point at a plot to see what would happen, and click to place."</span>
       <span class="for-touch">"Tap a plot to see what would happen, and again to place."</span>
@@ -27,7 +28,7 @@ pub view Hand() {
 }
 
 view Card(tile: Tile) {
-  live count = session.game.hand.count(other => other == tile)
+  live count = played.game.hand.count(other => other == tile)
 
   <button
     class="tile plain"

@@ -8,12 +8,13 @@ import ./rules/land { Tile }
 import ./rules/needs { Service }
 import ./rules/ripple
 import ./session
+import ./shown
 import ./words
 
 pub view Inspector() {
-  if pointer.spot is some(spot) and session.land[spot].piece is not none {
+  if pointer.spot is some(spot) and shown.land[spot].piece is not none {
     <AboutPiece spot={spot}/>
-  } else if session.tile is some(tile) and not session.is_night {
+  } else if session.tile is some(tile) and not shown.is_night {
     <AboutTile tile={tile}/>
   }
 }
@@ -31,20 +32,20 @@ view AboutTile(tile: Tile) {
 }
 
 view AboutPiece(spot: Spot) {
-  plot = session.land[spot]
-  wants = needs.needs_at(session.land, spot)
+  plot = shown.land[spot]
+  wants = needs.needs_at(shown.land, spot)
 
   <section class="note inspector">
     <h3>
       {words.plot_name(plot)}
-      <small>"{grid.name_of(spot)}, {needs.joy_at(session.land, spot)} joy"</small>
+      <small>"{grid.name_of(spot)}, {needs.joy_at(shown.land, spot)} joy"</small>
     </h3>
     if plot.piece is some(:tanuki(shape)) { <Requests spot={spot} shape={shape}/> }
     if plot.piece is some(:guest(guest)) {
       <p>
         "{words.hope_told(guest)} "
         <b>
-          if session.is_guest_pleased { "It's pleased." } else { "It isn't pleased." }
+          if shown.is_guest_pleased { "It's pleased." } else { "It isn't pleased." }
         </b>
       </p>
     }
@@ -53,18 +54,18 @@ view AboutPiece(spot: Spot) {
     }
     <ul class="pictured needs">
       for form in wants key form.name {
-        <Need form={form} service={needs.service_at(session.land, spot, form)}/>
+        <Need form={form} service={needs.service_at(shown.land, spot, form)}/>
       }
     </ul>
   </section>
 }
 
 view Requests(spot: Spot, shape: Shape) {
-  wanted = ripple.wanted_shape(session.land, spot)
+  wanted = ripple.wanted_shape(shown.land, spot)
 
   if hybrid_of(shape) is some(hybrid) { <p><b>"The {hybrid.title}. "</b>{hybrid.remark}</p> }
-  <p>{words.votes_told(needs.votes(session.land, spot))}</p>
-  if wanted != shape and not session.is_rippling {
+  <p>{words.votes_told(needs.votes(shown.land, spot))}</p>
+  if wanted != shape and not shown.is_rippling {
     <p class="restless">
       "It has had its go this turn, but it's itching to be {words.shape_name(wanted)}."
     </p>

@@ -1,8 +1,9 @@
 // The marks that are drawn over the map, to show what's going on.
 import ./art/ground { move_to }
 import ./forecast
+import ./played
 import ./rules/game { Turn }
-import ./session
+import ./shown
 import ./words
 
 pub view Smoke() {
@@ -24,9 +25,9 @@ pub view Ripple(turn: Turn) {
     }
   </g>
   if turn.changes.size > 1 and forecast.turn is none {
-    for i, change in session.changes key i {
+    for i, change in shown.changes key i {
       <g transform={move_to(change.spot)}>
-        <Number number={i + 1} is_marked={session.is_marked(turn, change)}/>
+        <Number number={i + 1} is_marked={played.is_marked(turn, change)}/>
       </g>
     }
   }

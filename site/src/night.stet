@@ -6,7 +6,7 @@ import ./marks { Smoke }
 import ./rules/forms { Form }
 import ./rules/grid { Spot }
 import ./rules/land { Plot }
-import ./session
+import ./shown
 
 pub view NightPlot(plot: Plot, spot: Spot) {
   <g transform="translate(0 18)" style.--beat="{spot * 5 % 4 * -150}ms">
@@ -17,7 +17,7 @@ pub view NightPlot(plot: Plot, spot: Spot) {
       <Smoke/>
     } else if plot.piece is some(:guest(guest)) {
       <ellipse class="shadow" cy="2" rx="26" ry="8"/>
-      if session.is_guest_pleased {
+      if shown.is_guest_pleased {
         <circle class="glow" cy="-22" r="66"/>
         <g class="lit dancer"><Wayfarer traveler={guest.traveler} mood={:pleased}/></g>
       } else {

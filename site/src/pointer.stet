@@ -1,12 +1,14 @@
 // Which plot the player is pointing at, by mouse, finger, pen or keyboard.
+import ./played
 import ./rules/grid { Spot, across, middle, row_of }
 import ./session
+import ./shown
 
 pub var spot: Spot? = none
 
 // The one plot that the Tab key stops at.
 var last_focused = middle
-pub live tab_stop = if session.land[@last_focused].ground == :sky { middle } else { @last_focused }
+pub live tab_stop = if shown.land[@last_focused].ground == :sky { middle } else { @last_focused }
 
 // Not every pen can hover, so they all tap as a finger does.
 type Device = mouse_or_keys | finger | pen
@@ -24,7 +26,7 @@ fn is_real_mouse(event: PointerEvent) -> Bool {
 
 // A finger never leaves a plot, so without this its first tap on another map could place a tile.
 task forget_spot {
-  restart on session.setup
+  restart on played.setup
 
   @spot = none
 }
@@ -83,7 +85,7 @@ pub fn key_down(event: KeyEvent, at: Spot) {
 
 // Rows are staggered, so a step up or down keeps to its column if the map allows.
 fn step(from: Spot, down: Int, sideways: Int) {
-  row = session.spots.filter(to => row_of(to) == row_of(from) + down)
+  row = played.spots.filter(to => row_of(to) == row_of(from) + down)
   next = row.min_by(
     to => ((across(to) - across(from) - sideways).abs(), (to - from) % grid.columns != 0)
   ) else return

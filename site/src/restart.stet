@@ -1,12 +1,14 @@
 // The buttons that give up a village, which ask first if there's anything to lose.
 import widgets/dialog
 import ./chooser { Chooser }
+import ./played
 import ./rules/play { Play, Setup }
 import ./rules/valley
 import ./session
+import ./shown
 
 fn new_valley(number: Int) -> Setup {
-  if session.mode == :festival { :festival(number) } else { :sandbox(number) }
+  if played.mode == :festival { :festival(number) } else { :sandbox(number) }
 }
 
 pub view Restart(number: Int) {
@@ -20,8 +22,8 @@ pub view Restart(number: Int) {
   <div class="restart">
     <button
       class="ghost small"
-      disabled={not session.play.can_undo()}
-      on.click={begin(session.setup)}
+      disabled={not played.play.can_undo()}
+      on.click={begin(played.setup)}
     >
       "Start over"
     </button>
@@ -38,8 +40,8 @@ pub view Restart(number: Int) {
 pub action begin(setup: Setup) {
   skip if running
 
-  seen = copy session.play
-  if seen.has_village() and not session.is_over {
+  seen = copy played.play
+  if seen.has_village() and not shown.is_over {
     is_sure = await dialog.confirm(
       "Leave this village?",
       detail: "What you've built here won't be kept.",
@@ -55,7 +57,7 @@ pub action begin(setup: Setup) {
 
 // The question is about the village as it was, so it's withdrawn if another tab changes that.
 task withdraw_question {
-  restart on session.play
+  restart on played.play
 
   begin.stop()
 }
@@ -64,7 +66,7 @@ task withdraw_question {
 pub action keep_building() {
   skip if running
 
-  (seen, replaced) = (copy session.play, copy session.shelved_free_build)
+  (seen, replaced) = (copy played.play, copy played.shelved_free_build)
   if replaced is some(other) and other.has_village() and not is_unchanged_copy(other, seen) {
     is_sure = await dialog.confirm(
       "Replace your village in Free build?",
@@ -84,7 +86,7 @@ fn is_unchanged_copy(free_build: Play, festival: Play) -> Bool {
 }
 
 task withdraw_replacement {
-  restart on session.play, session.shelved_free_build
+  restart on played.play, played.shelved_free_build
 
   keep_building.stop()
 }

@@ -4,14 +4,14 @@ import widgets/toasts
 import ./rules/opening { is_damaged, read_save }
 import ./rules/progress { Progress }
 import ./rules/salvage { salvage }
-import ./session
+import ./shown
 import ./words
 
 const key = "teakettle-village"
 
 // A ripple is part of a turn, which another tab's save may have replaced.
 live slot =
-  storage.slot(key, Progress {}, from_text: read_save, on.outside_change: session.end_ripple())
+  storage.slot(key, Progress {}, from_text: read_save, on.outside_change: shown.end_ripple())
 
 pub live progress = @slot.value
 

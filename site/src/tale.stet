@@ -1,8 +1,11 @@
 // The tales: small puzzles with a goal each.
 import ./banner { Banner }
+import ./played
 import ./rules/needs { total_joy }
 import ./rules/tales { Tale }
+import ./save
 import ./session
+import ./shown
 import ./words
 
 pub view Story(tale: Tale) {
@@ -14,7 +17,7 @@ pub view Story(tale: Tale) {
       <h2>{@puzzle.title}</h2>
       <p class="goal">
         <b>{words.goal_told(@puzzle.goal)}</b>
-        if @puzzle.goal is :joy(_) { <small>"Now {total_joy(session.land)}"</small> }
+        if @puzzle.goal is :joy(_) { <small>"Now {total_joy(shown.land)}"</small> }
       </p>
     </div>
     <div class="note lore">
@@ -28,7 +31,7 @@ pub view Story(tale: Tale) {
 }
 
 view Chapter(tale: Tale, is_open: Bool) {
-  live is_won = session.progress.tales_won.has(tale)
+  live is_won = save.progress.tales_won.has(tale)
 
   <button
     class="plain"
@@ -43,8 +46,8 @@ view Chapter(tale: Tale, is_open: Bool) {
 }
 
 pub view Nightfall(tale: Tale) {
-  if tale.is_won(session.game) {
-    <Banner title="Pon poko pon! You did it." detail={words.dance_told(session.land)}>
+  if tale.is_won(played.game) {
+    <Banner title="Pon poko pon! You did it." detail={words.dance_told(shown.land)}>
       if tale.next() is some(next) {
         <button class="primary" autofocus on.click={session.start(:tale(next))}>"Next tale"</button>
       } else {
@@ -54,7 +57,7 @@ pub view Nightfall(tale: Tale) {
       }
     </Banner>
   } else {
-    <Banner title="Not quite." detail={words.shortfall(tale.puzzle().goal, session.game)}>
+    <Banner title="Not quite." detail={words.shortfall(tale.puzzle().goal, played.game)}>
       <button class="primary" autofocus on.click={session.start(:tale(tale))}>"Try again"</button>
     </Banner>
   }
