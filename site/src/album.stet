@@ -1,9 +1,19 @@
 // The hybrids that the player has made, and silhouettes of the rest.
+import widgets/toasts
 import ./art/portrait { Portrait }
 import ./rules/hybrids { Hybrid }
 import ./save
 import ./scroll { Scroll }
 import ./words
+
+// Tells of any hybrids that have joined the `known` that the album had.
+pub fn announce_finds(known: Size) {
+  found =
+    save.progress.album[min(known, save.progress.album.size)..].map(hybrid => "the {hybrid.title}")
+  if not found.is_empty() {
+    toasts.show("New in your album: {words.listed(found)}!", kind: :success)
+  }
+}
 
 pub view Album(on.close) {
   <Scroll title="Album of muddles" on.close={on.close()}>

@@ -40,6 +40,11 @@ fn press(event: KeyEvent) {
   }
 }
 
+fn switch_to(mode: Mode) {
+  session.switch_to(mode)
+  if mode == :tales { tale.show_from_top() }
+}
+
 view Page() {
   <div class="page light" class.night={shown.is_night} on.keydown={press(event)}>
     <Backdrop/>
@@ -67,7 +72,7 @@ view Masthead() {
       aria-label="Ways to play"
       items={Mode.all}
       selected={played.mode}
-      on.select={session.switch_to(value)}
+      on.select={switch_to(value)}
     >
       view label(mode) { {mode.label} }
     </tabs.Tabs>

@@ -3,13 +3,13 @@ import ./art/ground { Fades, Terrain, Woods, move_to, outline, x_of, y_of }
 import ./art/portrait { Figure }
 import ./bubbles { Bubble }
 import ./forecast
+import ./hand
 import ./marks { Ripple, Smoke }
 import ./night { Fireflies, Glow, NightPlot }
 import ./played
 import ./pointer
 import ./rules/grid { Spot }
 import ./rules/land { Piece }
-import ./session
 import ./shown
 import ./words
 
@@ -50,7 +50,7 @@ pub view Board() {
 
 // Only these take the pointer, so a tall roof never gets in the way of the plot behind it.
 view PlotButton(spot: Spot) {
-  live is_open = session.tile is some(tile) and played.game.allows(:place(tile, spot))
+  live is_open = hand.tile is some(tile) and played.game.allows(:place(tile, spot))
 
   <path
     id="plot-{spot}"

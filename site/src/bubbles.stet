@@ -2,12 +2,12 @@
 import ./art/buildings { Building }
 import ./art/ground { move_to }
 import ./forecast
+import ./hand
 import ./pointer
 import ./rules/forms { Form }
 import ./rules/grid { Spot }
 import ./rules/land { Plot, Tile }
 import ./rules/needs
-import ./session
 import ./shown
 
 // The tanuki that the player is pointing at, or the place for the one in hand.
@@ -18,7 +18,7 @@ live listener = if pointer.spot is some(spot) and would_listen(shown.land[spot])
 }
 
 fn would_listen(plot: Plot) -> Bool {
-  plot.has_tanuki() or (session.tile == Tile.tanuki and plot.accepts(:tanuki))
+  plot.has_tanuki() or (hand.tile == Tile.tanuki and plot.accepts(:tanuki))
 }
 
 // The neighbors of that tanuki show what they ask of it, and everyone else shows their own wish.

@@ -1,6 +1,7 @@
 // Shows what would happen if the tile in hand went where the player is pointing.
 import ./art/ground { move_to, x_of, y_of }
 import ./art/portrait { Figure }
+import ./hand
 import ./marks { Number }
 import ./played
 import ./pointer
@@ -9,7 +10,6 @@ import ./rules/grid { Spot }
 import ./rules/guests { is_pleased }
 import ./rules/land { Piece }
 import ./rules/outlook { Outlook }
-import ./session
 import ./shown
 import ./words
 
@@ -20,7 +20,7 @@ live would_please = @next is some(after) and is_pleased(after.village.land)
 
 fn foresee() -> Game? {
   if shown.has_changes_to_come { return none }
-  played.game.after(:place(try session.tile, try pointer.spot))
+  played.game.after(:place(try hand.tile, try pointer.spot))
 }
 
 // The piece that would be new or different at this spot.

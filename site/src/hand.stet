@@ -2,16 +2,28 @@
 import ./art/portrait { Portrait }
 import ./played
 import ./rules/land { Tile }
-import ./session
 import ./words
+
+// The tile in hand is the one that was last chosen, until those run out.
+var chosen: Tile? = none
+
+pub live tile = if @chosen is some(chosen) and played.game.choices().has(chosen) {
+  @chosen
+} else {
+  played.game.hand.first()
+}
+
+pub fn choose(choice: Tile) { @chosen = choice }
+
+pub fn forget_choice() { @chosen = none }
 
 // Tiles of one kind share a card.
 live kinds = Set.of(played.game.hand).keys()
 
 pub fn pick_next() {
   cards = Set.of(played.game.choices()).keys()
-  at = cards.find(session.tile else return) else return
-  session.choose(cards[(at + 1) % cards.size])
+  at = cards.find(@tile else return) else return
+  choose(cards[(at + 1) % cards.size])
 }
 
 pub view Hand() {
@@ -34,8 +46,8 @@ view Card(tile: Tile) {
     class="tile plain"
     class.guest={tile is :guest(_)}
     aria-label={words.tile_name(tile)}
-    aria-pressed={session.tile == tile}
-    on.click={session.choose(tile)}
+    aria-pressed={@tile == tile}
+    on.click={choose(tile)}
   >
     <Portrait piece={tile.piece()}/>
     <span>{words.tile_name(tile)}</span>

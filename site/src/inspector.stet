@@ -1,5 +1,6 @@
 // Explains the plot that's pointed at, or else the tile in hand.
 import ./art/portrait { Portrait }
+import ./hand
 import ./pointer
 import ./rules/forms { Form, Shape }
 import ./rules/grid { Spot }
@@ -7,14 +8,13 @@ import ./rules/hybrids { hybrid_of }
 import ./rules/land { Tile }
 import ./rules/needs { Service }
 import ./rules/ripple
-import ./session
 import ./shown
 import ./words
 
 pub view Inspector() {
   if pointer.spot is some(spot) and shown.land[spot].piece is not none {
     <AboutPiece spot={spot}/>
-  } else if session.tile is some(tile) and not shown.is_night {
+  } else if hand.tile is some(tile) and not shown.is_night {
     <AboutTile tile={tile}/>
   }
 }

@@ -8,6 +8,14 @@ import ./session
 import ./shown
 import ./words
 
+fn open(tale: Tale) {
+  session.start(:tale(tale))
+  show_from_top()
+}
+
+// On a phone the tales' numbers are under the map, and a tale's title and goal are above it.
+pub fn show_from_top() { Window.scroll("html", 0, 0) }
+
 pub view Story(tale: Tale) {
   live puzzle = tale.puzzle()
 
@@ -39,7 +47,7 @@ view Chapter(tale: Tale, is_open: Bool) {
     aria-current={is_open}
     aria-label="Tale {tale.number()}{if @is_won { ", won" } else { "" }}"
     data-tip={tale.puzzle().title}
-    on.click={session.start(:tale(tale))}
+    on.click={open(tale)}
   >
     {tale.number()}
   </button>
@@ -49,7 +57,7 @@ pub view Nightfall(tale: Tale) {
   if tale.is_won(played.game) {
     <Banner title="Pon poko pon! You did it." detail={words.dance_told(shown.land)}>
       if tale.next() is some(next) {
-        <button class="primary" autofocus on.click={session.start(:tale(next))}>"Next tale"</button>
+        <button class="primary" autofocus on.click={open(next)}>"Next tale"</button>
       } else {
         <button class="primary" autofocus on.click={session.switch_to(:festival)}>
           "On to the festival"
@@ -58,7 +66,7 @@ pub view Nightfall(tale: Tale) {
     </Banner>
   } else {
     <Banner title="Not quite." detail={words.shortfall(tale.puzzle().goal, played.game)}>
-      <button class="primary" autofocus on.click={session.start(:tale(tale))}>"Try again"</button>
+      <button class="primary" autofocus on.click={open(tale)}>"Try again"</button>
     </Banner>
   }
 }
