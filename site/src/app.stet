@@ -101,7 +101,7 @@ view Masthead() {
 view Story() {
   match played.setup {
     :tale(which) => <tale.Story tale={which}/>
-    :festival(_) => <festival.Story/>
+    :festival(number) => <festival.Story number={number}/>
     :sandbox(number) | :carried(number, _) => <sandbox.Story number={number}/>
   }
 }
@@ -119,7 +119,7 @@ view Tray() {
 view Nightfall() {
   match played.setup {
     :tale(which) => <tale.Nightfall tale={which}/>
-    :festival(_) => <festival.Nightfall/>
+    :festival(number) => <festival.Nightfall number={number}/>
     :sandbox(_) | :carried(_, _) => <sandbox.Nightfall/>
   }
 }

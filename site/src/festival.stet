@@ -5,22 +5,23 @@ import ./played
 import ./restart { Restart }
 import ./rules/fox
 import ./rules/needs { total_joy }
-import ./rules/play { Setup }
 import ./rules/valley
 import ./session
 import ./shown
 import ./words
 
-// She plays the whole festival to find this out, so it's only worked out when the valley changes.
-live fox_score = fox.play_out(valley.festival(@valley_number)).score()
-live valley_number = if played.setup is :festival(number) { number } else { 1 }
-live next_valley = Setup.festival(valley.next_number(@valley_number))
+// She plays the whole festival to find this out, so the story and the banner share the answer, and
+// it's only worked out when the valley changes. It's none away from the festival.
+live fox_score = @fox_valley.map(number => fox.play_out(valley.festival(number)).score())
+live fox_valley = if played.setup is :festival(number) { some(number) } else { none }
 
-pub view Story() {
+pub view Story(number: Int) {
+  to_beat = @fox_score else return
+
   <section class="note story">
     <p class="eyebrow">
-      "Valley {@valley_number}"
-      if shown.bests.first_where(((number, _)) => number == @valley_number) is some((_, best)) {
+      "Valley {number}"
+      if shown.bests.first_where(((other, _)) => other == number) is some((_, best)) {
         " · your best is {best}"
       }
     </p>
@@ -29,7 +30,7 @@ pub view Story() {
     </h2>
     <p>
       "Each night adds the village's joy to your score, ripples earn applause, and guests give gifts. The fox scored "
-      <b class="fox-score">{@fox_score}</b>
+      <b class="fox-score">{to_beat}</b>
       " with these same tiles."
     </p>
     <dl class="figures">
@@ -46,17 +47,18 @@ pub view Story() {
       }
     </ol>
     <Calendar/>
-    <Restart number={@valley_number}/>
+    <Restart number={number}/>
   </section>
 }
 
-pub view Nightfall() {
+pub view Nightfall(number: Int) {
+  to_beat = @fox_score else return
   news = words.visit_told(played.game)
 
   if shown.is_over {
     <Banner
-      title={words.verdict(shown.score, @fox_score)}
-      detail="You scored {shown.score}, and the fox scored {@fox_score}."
+      title={words.verdict(shown.score, to_beat)}
+      detail="You scored {shown.score}, and the fox scored {to_beat}."
       news={news}
     >
       // The focus rests here, and comes back after a question, so that a stray key presses nothing.
@@ -65,10 +67,12 @@ pub view Nightfall() {
         role="group"
         aria-label="The festival is over"
         tabindex="-1"
-        autofocus={not restart.begin.running}
+        autofocus={not restart.is_asking_to_leave}
       >
         <button on.click={restart.keep_building()}>"Keep building"</button>
-        <button class="primary" on.click={restart.begin(@next_valley)}>"Next valley"</button>
+        <button class="primary" on.click={restart.begin(:festival(valley.next_number(number)))}>
+          "Next valley"
+        </button>
       </div>
     </Banner>
   } else {

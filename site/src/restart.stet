@@ -37,56 +37,76 @@ pub view Restart(number: Int) {
   }
 }
 
-pub action begin(setup: Setup) {
-  skip if running
+// What the player has asked for, with the games that it's about, as they were seen then.
+type Request = begin(seen: Play, next: Setup) | keep_building(seen: Play, replaced: Play?)
 
-  seen = copy played.play
-  if seen.has_village() and not shown.is_over {
-    is_sure = await dialog.confirm(
-      "Leave this village?",
-      detail: "What you've built here won't be kept.",
-      accept: "Leave it",
-      decline: "Stay",
-      is_destructive: true,
-    )
-    if not is_sure { return }
-  }
-
-  session.start_instead_of(seen, setup)
-}
-
-// The question is about the village as it was, so it's withdrawn if another tab changes that.
-task withdraw_question {
-  restart on played.play
-
-  begin.stop()
-}
+pub fn begin(next: Setup) { grant(:begin(played.play, next)) }
 
 // Free build holds one village, so the festival's takes the place of any that's there.
-pub action keep_building() {
-  skip if running
+pub fn keep_building() {
+  grant(:keep_building(played.play, played.shelved_free_build))
+}
 
-  (seen, replaced) = (copy played.play, copy played.shelved_free_build)
-  if replaced is some(other) and other.has_village() and not is_unchanged_copy(other, seen) {
-    is_sure = await dialog.confirm(
-      "Replace your village in Free build?",
-      detail: "This one would take its place, and what you've built there won't be kept.",
-      accept: "Replace it",
-      decline: "Stay",
-      is_destructive: true,
-    )
-    if not is_sure { return }
+data Question { title: Text, detail: Text, accept: Text }
+
+// There's no question if nothing would be lost.
+fn question_for(request: Request) -> Question? {
+  match request {
+    :begin(seen, _) if seen.has_village() and not shown.is_over => Question {
+      title: "Leave this village?",
+      detail: "What you've built here won't be kept.",
+      accept: "Leave it",
+    }
+    :keep_building(seen, some(other))
+      if other.has_village() and not is_unchanged_copy(other, seen) => Question {
+        title: "Replace your village in Free build?",
+        detail: "This one would take its place, and what you've built there won't be kept.",
+        accept: "Replace it",
+      }
+    else => none
   }
-
-  session.keep_building(seen, replaced)
 }
 
 fn is_unchanged_copy(free_build: Play, festival: Play) -> Bool {
   festival.sequel() == free_build.setup and not free_build.can_undo()
 }
 
-task withdraw_replacement {
-  restart on played.play, played.shelved_free_build
+var asked_about: Request? = none
+pub live is_asking_to_leave = @asked_about is some(:begin(_, _))
 
-  keep_building.stop()
+action grant(request: Request) {
+  skip if running
+
+  if question_for(request) is some(question) {
+    @asked_about = request
+    is_sure = await dialog.confirm(
+      question.title,
+      detail: question.detail,
+      accept: question.accept,
+      decline: "Stay",
+      is_destructive: true,
+    )
+    @asked_about = none
+    if not is_sure { return }
+  }
+
+  match request {
+    :begin(seen, next) => session.start_instead_of(seen, next)
+    :keep_building(seen, replaced) => session.keep_building(seen, replaced)
+  }
+}
+
+// The question is about the games as they were, so it's withdrawn if another tab changes one.
+task withdraw_question {
+  run while @asked_about is some(request) and is_outdated(request)
+
+  grant.stop()
+  @asked_about = none
+}
+
+fn is_outdated(request: Request) -> Bool {
+  match request {
+    :begin(seen, _) => seen != played.play
+    :keep_building(seen, replaced) => seen != played.play or replaced != played.shelved_free_build
+  }
 }
