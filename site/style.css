@@ -2,9 +2,13 @@
 @import "./styles/paint.css";
 @import "./styles/backdrop.css";
 @import "./styles/layout.css";
+@import "./styles/masthead.css";
 @import "./styles/board.css";
 @import "./styles/tray.css";
 @import "./styles/journal.css";
+/* A tale and a banner are kinds of note, so these two come after the journal's. */
+@import "./styles/tale.css";
+@import "./styles/banner.css";
 @import "./styles/scroll.css";
 @import "./styles/night.css";
 @import "./styles/motion.css";

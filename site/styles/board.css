@@ -46,3 +46,15 @@
 .outlook rect { fill: #a32f2f; stroke: var(--washi); }
 .outlook:is(.pleased, .gives_gift) rect { fill: #2f6b45; }
 .outlook text { fill: #fff; }
+
+/* Small: the map shrinks, so its marks grow. */
+@media (max-width: 860px), (max-height: 500px) {
+  .bubble { scale: 1.2; }
+  .board .plot-name { font-size: 18px; }
+  .promise, .outlook { scale: 1.6; }
+}
+
+/* Narrow: the map leaves room for the tray under it. */
+@media (max-width: 600px), (max-width: 860px) and (height > 500px) {
+  .board { max-height: 62dvh; }
+}

@@ -1,5 +1,4 @@
 .journal {
-  grid-area: journal;
   display: flex;
   flex-direction: column;
   gap: .7rem;
@@ -53,24 +52,24 @@
 .visits { display: grid; grid-auto-flow: column; grid-auto-columns: minmax(0, 1fr); padding: 0; list-style: none; }
 .visits li { display: flex; flex-direction: column; align-items: center; margin: 0; }
 .visits .portrait { width: 2rem; }
-.page .outcome { color: var(--faded); font: 600 .8rem var(--font-sans); white-space: nowrap; }
-.page .outcome.pleased { color: #2f6b45; }
-.page .visits .outcome { max-width: 100%; overflow: hidden; font-size: .66rem; font-weight: 400; letter-spacing: -.03em; text-overflow: ellipsis; }
-
-/* A tale's two parts make one note, with the story before the goal, except on an upright phone. */
-.tale > .note { display: contents; }
-.tale :is(.goal, details, .chapters) { order: 1; }
-
-.goal { display: flex; align-items: baseline; justify-content: space-between; gap: .6rem; padding: .5rem .7rem; border-radius: 8px; background: #fdeec4; }
-.goal small { white-space: nowrap; }
-.story details { padding: 0; border: 0; }
-.story summary { padding: 0; color: var(--faded); }
-
-.chapters { display: flex; justify-content: space-between; padding-top: .6rem; border-top: 1px solid var(--rule); }
-.chapters button { width: 2rem; height: 2rem; border-radius: 50%; background: #f1e5cd; font-weight: 700; text-align: center; }
-.chapters .won { background: #2f6b45; color: #fff; }
-.chapters [aria-current="true"] { box-shadow: 0 0 0 2px var(--washi), 0 0 0 4px var(--primary); }
+small.outcome { color: var(--faded); font: 600 .8rem var(--font-sans); white-space: nowrap; }
+.outcome.pleased { color: #2f6b45; }
+.visits .outcome { max-width: 100%; overflow: hidden; font-size: .66rem; font-weight: 400; letter-spacing: -.03em; text-overflow: ellipsis; }
 
 .restart { display: flex; flex-wrap: wrap; justify-content: center; margin: 0 -.6rem -.3rem; }
 .chronicle li { font-size: .85rem; line-height: 1.25; }
 .anyway { display: block; color: var(--faded); }
+
+/* Narrow: each note takes its own place in the page's column. */
+@media (max-width: 600px), (max-width: 860px) and (height > 500px) {
+  .journal { display: contents; }
+}
+
+/* Sideways. */
+@media (width > 600px) and (max-height: 500px) {
+  .journal { margin: 0; padding: 0; border-radius: 14px; }
+  .note { padding: .6rem .8rem; font-size: .82rem; }
+  .note h2 { font-size: 1.1rem; }
+  /* The festival's figures come before its explanation, so that the night's banner doesn't hide them. */
+  .story:has(.moons) > h2 + p { order: 1; }
+}

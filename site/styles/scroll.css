@@ -37,3 +37,8 @@ dialog.scroll:has(.chooser) { width: min(26rem, 100vw - 1.5rem); }
 .bests { display: grid; gap: .4rem; padding: .5rem 0 0; list-style: none; }
 .bests li { margin: 0; }
 .bests button { justify-content: space-between; width: 100%; }
+
+/* Sideways: one that's opened from a note has a title as small as the note's. */
+@media (width > 600px) and (max-height: 500px) {
+  .note .scroll h2 { font-size: 1.1rem; }
+}

@@ -55,13 +55,7 @@
   box-shadow: 0 0 0 1px #8b7562;
 }
 
-.page .tile .sought .portrait { display: block; width: 100%; }
-
-.note.banner { display: flex; flex-wrap: wrap; align-items: center; justify-content: center; gap: .6rem 1rem; }
-.banner > div { flex: 1 1 auto; }
-.banner > .onward { display: flex; flex: none; gap: .5rem; outline: none; }
-.banner p { max-width: 26rem; }
-.banner .news { font-weight: 600; }
+.tile .sought .portrait { display: block; width: 100%; }
 
 .prompt {
   position: absolute;
@@ -77,3 +71,23 @@
 
 @media (pointer: coarse) { .for-mouse { display: none; } }
 @media not (pointer: coarse) { .for-touch { display: none; } }
+
+/* Narrow: a hand of five tiles or more wraps. */
+@media (max-width: 600px), (max-width: 860px) and (height > 500px) {
+  .tray { flex-wrap: wrap; gap: .5rem; min-height: 6rem; margin-top: .7rem; }
+  .hand { gap: .3rem; }
+  .hand:has(> :nth-child(5)) { flex-wrap: wrap; row-gap: .7rem; }
+  .tile { width: 4.6rem; flex-basis: 4.6rem; padding: .3rem 0; font-size: .68rem; }
+  .tile .portrait { width: min(3rem, 100%); }
+  .prompt { position: static; order: 1; font-size: .78rem; }
+}
+
+/* Sideways: the tiles, the guest and Undo wrap together. */
+@media (width > 600px) and (max-height: 500px) {
+  .tray { flex-wrap: wrap; gap: .4rem .3rem; padding-top: .3rem; }
+  .hand { display: contents; }
+  .tile { width: 4.2rem; flex-basis: 4.2rem; padding: .15rem 0; font-size: .68rem; }
+  .tile .portrait { width: 2.1rem; }
+  .tile[aria-pressed="true"] { translate: 0 -3px; }
+  .prompt { position: static; order: 1; padding: .15rem .6rem; font-size: .7rem; }
+}
