@@ -4,6 +4,26 @@ import ./rules/tales { winning_moves }
 
 with test_tabs
 
+test "the first tale runs as README.md shows it" {
+  tab = open_quietly()
+  expect tab.is_visible("Tea for Two") and tab.texts(css(".tile")) == ["Tanuki"]
+  expect tab.texts(css(".goal > *")) == ["Bring the village 12 joy.", "Now 3"]
+  for name in ["C4", "E4"] {
+    expect piece_at(tab, name) == "House" and tab.count(css("[data-wish='{name} kettle']")) == 1
+  }
+
+  tab.hover(plot("D4"))
+  expect tab.texts(css(".promise")) == ["+9 joy"]
+  expect tab.texts(css(".foreseen li")) == ["The tanuki at D4 would become a kettle."]
+  tab.click(plot("D4"))
+  wait(1s)
+  expect piece_at(tab, "D4") == "Tanuki as a kettle"
+  wait(2s)
+  expect tab.is_visible("Pon poko pon! You did it.")
+  tab.click("Next tale")
+  expect tab.is_visible("Half and Half")
+}
+
 test "a lost tale says how far short it fell, and can be tried again" {
   tab = open_quietly()
   expect tab.texts(css(".goal > *")) == ["Bring the village 12 joy.", "Now 3"]
